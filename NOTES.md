@@ -1,0 +1,17 @@
+# Notes
+
+## Open questions
+- **How hard should an estimate be shrunk?** The spec gives no formula. A scout with n reports gets the weight n / (n + k), where k is `prior_reports`, which is 5 unless the caller says otherwise. It isn't estimated from the data.
+- **What if a scout only sees strong players?** The spec measures a scout against the pool's mean, so that scout looks lenient, and those players are marked down. Comparing scouts on the players that they share would avoid this, but could break rule 3.
+- **Is "its weight" also a scout's say in the pooled grade?** It's taken to be only the weight of the leniency estimate. Every report on a player counts the same.
+- **May a corrected grade leave the scale?** It's taken that it may not, so it stops at 0 and at 1. The raw grade and the correction are given beside it, for ranking players who tie there.
+
+## Rules that must always hold
+1. The lowest mark that a field allows is a 0, and the highest is a 1. A better mark never gets a worse grade.
+2. A field with no declared range is refused by name. Its range is never guessed, and it's never silently left out.
+3. A scout's correction lies between zero and the gap between that scout's raw mean and the pool's mean.
+4. With the same gap, a scout with fewer reports is never corrected more.
+5. Each report belongs to exactly one scout and one player, who are both in the pool, whatever is added or removed.
+6. A report that's refused or removed has no effect on any grade.
+
+## Other rules
