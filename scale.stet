@@ -1,0 +1,63 @@
+// Maps the marks of a declared range onto the common scale.
+
+must only panic explicitly
+
+// Grades are exact decimals, so that a total doesn't depend on the order of the reports.
+pub type Fraction = Decimal(9)
+pub const units_in_one = 1_000_000_000
+
+// A place on the common scale.
+pub type Grade = Fraction where 0 <= it <= 1
+
+// The range that a field declares.
+pub data Scale { low: F64, high: F64 } where is_scale(low, high)
+
+// Returns true if marks can be placed between these two ends.
+pub fn is_scale(low: F64, high: F64) -> Bool { low < high and (high - low).is_finite() }
+
+// Returns how far a mark is from the low end to the high end, to the nearest billionth.
+pub fn Scale.grade(self, mark: F64) -> Grade {
+  require @low <= mark <= @high
+
+  claim if mark == @low { result == 0 }
+  claim if mark == @high { result == 1 }
+
+  nearest_grade(@share(mark))
+}
+
+fn Scale.share(self, mark: F64) -> F64 {
+  require @low <= mark <= @high
+
+  claim 0.0 <= result <= 1.0
+  claim if mark == @low { result == 0.0 }
+  claim if mark == @high { result == 1.0 }
+
+  (mark - @low) / (@high - @low)
+}
+
+fn nearest_grade(share: F64) -> Grade {
+  require 0.0 <= share <= 1.0
+
+  claim if share == 0.0 { result == 0 }
+  claim if share == 1.0 { result == 1 }
+
+  Fraction.units((share * units_in_one).round().to_int() else never)
+}
+
+// A better mark never gets a worse grade.
+pub proof fn order_is_kept(scale: Scale, worse: F64, better: F64) {
+  require scale.low <= worse <= better <= scale.high
+
+  claim scale.grade(worse) <= scale.grade(better)
+
+  rounding_keeps_order(scale.share(worse), scale.share(better))
+}
+
+proof fn rounding_keeps_order(lower: F64, higher: F64) {
+  require 0.0 <= lower <= higher <= 1.0
+
+  claim nearest_grade(lower) <= nearest_grade(higher)
+
+  prove lower * units_in_one <= higher * units_in_one
+  prove (lower * units_in_one).round() <= (higher * units_in_one).round()
+}
