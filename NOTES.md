@@ -15,3 +15,5 @@
 6. A report that's refused or removed has no effect on any grade.
 
 ## Other rules
+- A field with several ranges, from its type, that type's parents or its record, uses the tightest ends.
+- An open end on a whole number means the nearest value inside it, so `0 < it < 11` is 1 to 10. On a float or a Decimal it's used as written.
