@@ -17,3 +17,5 @@
 ## Other rules
 - A field with several ranges, from its type, that type's parents or its record, uses the tightest ends.
 - An open end on a whole number means the nearest value inside it, so `0 < it < 11` is 1 to 10. On a float or a Decimal it's used as written.
+- Names are compared exactly, so "Ann" and "ann" are two scouts. Two players who share a name need different keys, such as registration numbers.
+- A scout may report on a player more than once, and each report counts.

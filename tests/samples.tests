@@ -1,0 +1,16 @@
+// The three forms that the spec describes, for the other tests to share.
+import calibrator { Pool, ReportId }
+
+pub type Scouting = Int where 20 <= it <= 80
+pub type OutOfTen = Int where 1 <= it <= 10
+pub type Percent = Int where 0 <= it <= 100
+
+pub data Pro { pace: Scouting, passing: Scouting }
+pub data College { pace: OutOfTen, vision: OutOfTen }
+pub data Youth { pace: Percent? = none, passing: Percent? = none, vision: Percent? = none }
+
+pub fn file(edit pool: Pool, scout: Str, player: Str, form: any calibrator.Form) -> ReportId {
+  scout_id = pool.find_or_add_scout(scout)
+  player_id = pool.find_or_add_player(player)
+  pool.add_report(scout_id, player_id, form)
+}
