@@ -117,6 +117,51 @@ fn Pool.file(edit self, scout: ScoutId, player: PlayerId, take ratings: List<Rat
   report
 }
 
+// Removes a report, and returns false if it wasn't there. Its scout and its player stay.
+pub fn Pool.remove_report(edit self, report: ReportId) -> Bool {
+  claim result == (old self).has_report(report)
+  claim not @has_report(report)
+  claim every other: ReportId { other == report or @keeps(other, old self) }
+  claim identical(@scouts, old @scouts) and identical(@players, old @players)
+
+  _ = @authors.remove_member(report)
+  _ = @subjects.remove_member(report)
+  @reports.remove(report) is not none
+}
+
+// Removes a scout and all of that scout's reports, and returns false if the scout wasn't there.
+pub fn Pool.remove_scout(edit self, scout: ScoutId) -> Bool {
+  claim result == ((old self).scout_name(scout) is not none)
+  claim @scout_name(scout) is none
+  claim every report: ReportId {
+    if (old self).scout_of(report) == scout {
+      not @has_report(report)
+    } else {
+      @keeps(report, old self)
+    }
+  }
+
+  while @authors.members_of(scout).last() is some(report) { _ = @remove_report(report) }
+  @scouts.remove(scout) is not none
+}
+
+// Removes a player and all the reports on that player, and returns false if the player wasn't
+// there.
+pub fn Pool.remove_player(edit self, player: PlayerId) -> Bool {
+  claim result == ((old self).player_name(player) is not none)
+  claim @player_name(player) is none
+  claim every report: ReportId {
+    if (old self).player_of(report) == player {
+      not @has_report(report)
+    } else {
+      @keeps(report, old self)
+    }
+  }
+
+  while @subjects.members_of(player).last() is some(report) { _ = @remove_report(report) }
+  @players.remove(player) is not none
+}
+
 pub fn Pool.find_scout(self, name: Str) -> ScoutId? { @scouts.find(name) }
 pub fn Pool.find_player(self, name: Str) -> PlayerId? { @players.find(name) }
 

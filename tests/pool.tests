@@ -41,3 +41,48 @@ test "a refused report isn't filed" {
   expect pool.add_report(ann, kai, Youth {}) fails :blank
   expect pool.reports_by(ann).is_empty() and pool.reports_on(kai).is_empty()
 }
+
+test "a removed report's id finds nothing, even after another is filed" {
+  var pool = Pool.new()
+  removed = file(edit pool, "Ann", "Kai", Youth { pace: 10 })
+  expect pool.remove_report(removed)
+  later = file(edit pool, "Ann", "Kai", Youth { pace: 20 })
+
+  expect not pool.has_report(removed) and pool.ratings_of(removed) is none
+  expect pool.scout_of(removed) is none and pool.player_of(removed) is none
+  expect not pool.remove_report(removed)
+  expect pool.has_report(later)
+}
+
+test "a scout or a player takes their reports with them" {
+  var pool = Pool.new()
+  by_ann = file(edit pool, "Ann", "Kai", Youth { pace: 10 })
+  on_lou = file(edit pool, "Bo", "Lou", Youth { pace: 20 })
+  kept = file(edit pool, "Bo", "Kai", Youth { pace: 30 })
+  ann = pool.find_or_add_scout("Ann")
+  bo = pool.find_or_add_scout("Bo")
+  kai = pool.find_or_add_player("Kai")
+  lou = pool.find_or_add_player("Lou")
+
+  expect pool.remove_scout(ann)
+  expect pool.remove_player(lou)
+  expect not pool.has_report(by_ann) and not pool.has_report(on_lou)
+  expect pool.reports_by(bo) == [kept] and pool.reports_on(kai) == [kept]
+  expect pool.scout_name(bo) == "Bo" and pool.scout_name(ann) is none
+  expect pool.player_name(kai) == "Kai" and pool.player_name(lou) is none
+  expect not pool.remove_scout(ann)
+  expect not pool.remove_player(lou)
+}
+
+test "a removed scout's or player's id is refused, even once the name is back" {
+  var pool = Pool.new()
+  old_ann = pool.find_or_add_scout("Ann")
+  old_kai = pool.find_or_add_player("Kai")
+  _ = pool.remove_scout(old_ann)
+  _ = pool.remove_player(old_kai)
+  ann = pool.find_or_add_scout("Ann")
+  kai = pool.find_or_add_player("Kai")
+
+  expect pool.add_report(old_ann, kai, Youth { pace: 10 }) fails :unknown_scout
+  expect pool.add_report(ann, old_kai, Youth { pace: 10 }) fails :unknown_player
+}
