@@ -4,7 +4,7 @@ must only panic explicitly
 
 // Grades are exact decimals, so that a total doesn't depend on the order of the reports.
 pub type Fraction = Decimal(9)
-pub const units_in_one = 1_000_000_000
+const units_in_one = 1_000_000_000
 
 // A place on the common scale.
 pub type Grade = Fraction where 0 <= it <= 1
