@@ -19,3 +19,5 @@
 - An open end on a whole number means the nearest value inside it, so `0 < it < 11` is 1 to 10. On a float or a Decimal it's used as written.
 - Names are compared exactly, so "Ann" and "ann" are two scouts. Two players who share a name need different keys, such as registration numbers.
 - A scout may report on a player more than once, and each report counts.
+- A scout's raw mean and the pool's mean are over single grades, so a longer form counts for more in them. A weight goes by the number of reports.
+- Means are rounded to the nearest billionth. A weight and a leniency are rounded toward zero.

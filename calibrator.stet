@@ -2,15 +2,22 @@
 
 pub module
 
+part calibration
+
 import idmap { Groups, Id, IdMap, NamedIdMap }
 import ./form
 import ./scale
+import ./shrinkage
+import ./tally { Tally }
 
 // A number with nine decimal places. `F64(x)` converts one.
 pub type Fraction = scale.Fraction
 
 // A place on the common scale, from 0 to 1.
 pub type Grade = scale.Grade
+
+// The difference between two grades, from -1 to 1.
+pub type Offset = scale.Offset
 
 // A record whose fields are rated. A `data` record is one as it stands. It only needs a line to
 // leave a field out, or to pool one under another name:

@@ -4,10 +4,13 @@ must only panic explicitly
 
 // Grades are exact decimals, so that a total doesn't depend on the order of the reports.
 pub type Fraction = Decimal(9)
-const units_in_one = 1_000_000_000
+pub const units_in_one = 1_000_000_000
 
 // A place on the common scale.
 pub type Grade = Fraction where 0 <= it <= 1
+
+// The difference between two grades.
+pub type Offset = Fraction where -1 <= it <= 1
 
 // The range that a field declares.
 pub data Scale { low: F64, high: F64 } where is_scale(low, high)

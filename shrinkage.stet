@@ -2,10 +2,7 @@
 
 must only panic explicitly
 
-import ./scale { Fraction, Grade }
-
-// The difference between two grades.
-pub type Offset = Fraction where -1 <= it <= 1
+import ./scale { Fraction, Grade, Offset }
 
 pub type Weight = Fraction where 0 <= it <= 1
 
