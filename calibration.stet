@@ -1,4 +1,4 @@
-// Works out each scout's leniency from a pool.
+// Works out each scout's leniency from a pool, and each player's corrected grades.
 
 part of calibrator
 
@@ -12,10 +12,24 @@ pub data Calibration {
   pool_mean: Grade?,
   // Every scout, by name.
   scouts: Map<Text, ScoutEstimate>,
+  // Every player, by name, with a grade for each field that any report on that player rates.
+  players: Map<Text, Map<Text, PooledGrade>>,
 }
 
-// Estimates each scout's leniency. `prior_reports` is how many reports a scout has to file before
-// half of the gap from the pool's mean is corrected. With 0, nothing is shrunk.
+// One player's grade in one field, from all the reports that rate it.
+pub data PooledGrade {
+  reports: Size,
+  // The mean of those reports' grades.
+  raw: Grade,
+  // The mean of their scouts' leniencies.
+  correction: Offset,
+  // This is `raw - correction`, stopping at the ends of the scale.
+  corrected: Grade,
+}
+
+// Estimates each scout's leniency, and pools each player's grades with that taken off.
+// `prior_reports` is how many reports a scout has to file before half of the gap from the pool's
+// mean is corrected. With 0, nothing is shrunk.
 pub fn Pool.calibrate(self, prior_reports: Size = 5) -> Calibration {
   claim every _, estimate in result.scouts { is_within_gap(estimate, result.pool_mean) }
 
@@ -25,7 +39,12 @@ pub fn Pool.calibrate(self, prior_reports: Size = 5) -> Calibration {
     scouts[@scouts.name_of(scout)] = @estimate(scout, pool_mean, prior_reports)
   }
 
-  Calibration { pool_mean, scouts }
+  var players = Map<Text, Map<Text, PooledGrade>>()
+  for player in @players.by_id.ids() {
+    players[@players.name_of(player)] = @pooled_grades(player, scouts)
+  }
+
+  Calibration { pool_mean, scouts, players }
 }
 
 // Says that a scout's correction lies between zero and the gap from the pool's mean.
@@ -48,5 +67,44 @@ fn Pool.mean_grade(self, reports: [ReportId]) -> Grade? {
     for rating in @reports.at(report).ratings { grades.add(rating.grade) }
   }
 
-  Grade.of(try grades.mean()) else panic("a mean of grades isn't negative")
+  as_grade(try grades.mean())
+}
+
+fn as_grade(mean: Offset) -> Grade { Grade.of(mean) else panic("a mean of grades isn't negative") }
+
+fn Pool.pooled_grades(
+  self,
+  player: PlayerId,
+  estimates: Map<Text, ScoutEstimate>,
+) -> Map<Text, PooledGrade> {
+  var fields = Map<Text, FieldTally>()
+  for report in @reports_on(player) {
+    scout = @scout_of(report) else never
+    leniency = estimates[@scouts.name_of(scout)].leniency
+    for rating in @reports.at(report).ratings {
+      edit field = fields.get_or_insert(rating.field, FieldTally {})
+      field.grades.add(rating.grade)
+      field.leniencies.add(leniency)
+    }
+  }
+
+  var grades = Map<Text, PooledGrade>()
+  for name, field in fields { grades[name] = field.pooled() }
+  grades
+}
+
+type FieldTally { grades: Tally = Tally.new(), leniencies: Tally = Tally.new() }
+
+fn FieldTally.pooled(self) -> PooledGrade {
+  raw = as_grade(@grades.mean() else panic("a field is tallied once it has a grade"))
+  correction = @leniencies.mean() else panic("each grade is tallied with a leniency")
+  PooledGrade { reports: @grades.count, raw, correction, corrected: corrected(raw, correction) }
+}
+
+// Only the pooled grade stops at the ends. Stopping each report's would bias their mean.
+fn corrected(raw: Grade, correction: Offset) -> Grade {
+  claim if 0 <= raw - correction <= 1 { result == raw - correction }
+  claim shrinkage.is_between_zero_and(correction, raw - result)
+
+  (raw - correction).clamp(0, 1)
 }

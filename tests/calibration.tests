@@ -1,4 +1,4 @@
-import calibrator { Pool, ScoutEstimate }
+import calibrator { Pool, PooledGrade, ScoutEstimate }
 import ./samples { College, Pro, Youth, file }
 
 // On the common scale, Ann's grades are 1, 0.75, 0.75 and 0.5, and Bo's are 0 and 0.3.
@@ -45,4 +45,42 @@ test "a scout with no reports has no mean, weight or leniency" {
   expect calibration.pool_mean is none
   expect calibration.scouts["Ann"]
     == ScoutEstimate { reports: 0, raw_mean: none, weight: 0, leniency: 0 }
+}
+
+test "a field is pooled across forms, less its scouts' leniencies" {
+  players = lenient_and_harsh().calibrate(prior_reports: 3).players
+  expect players["Kai"] == Map.of_pairs([
+    ("pace", PooledGrade { reports: 2, raw: 0.5, correction: -0.01, corrected: 0.51 }),
+    ("passing", PooledGrade { reports: 1, raw: 0.75, correction: 0.08, corrected: 0.67 }),
+    ("vision", PooledGrade { reports: 1, raw: 0.3, correction: -0.1, corrected: 0.4 }),
+  ])
+
+  expect players["Lou"].keys() == ["pace", "passing"]
+}
+
+test "a corrected grade stops at the ends of the scale" {
+  var pool = Pool.new()
+  _ = file(edit pool, "Harsh", "Star", Youth { pace: 100, passing: 10, vision: 10 })
+  _ = file(edit pool, "Kind", "Dud", Youth { pace: 0, passing: 90, vision: 90 })
+  players = pool.calibrate(prior_reports: 0).players
+  expect players["Star"]["pace"]
+    == PooledGrade { reports: 1, raw: 1, correction: -0.1, corrected: 1 }
+  expect players["Dud"]["pace"] == PooledGrade { reports: 1, raw: 0, correction: 0.1, corrected: 0 }
+}
+
+test "a player with no reports has no grades" {
+  var pool = Pool.new()
+  _ = pool.find_or_add_player("Kai")
+  expect pool.calibrate().players["Kai"].is_empty()
+}
+
+test "a scout's steady bias is taken out of the players that only that scout saw" {
+  var pool = Pool.new()
+  for _ in 0..95 {
+    _ = file(edit pool, "Kind", "Kai", Youth { pace: 70 })
+    _ = file(edit pool, "Harsh", "Lou", Youth { pace: 30 })
+  }
+
+  players = pool.calibrate().players
+  expect players["Kai"]["pace"].corrected == 0.51 and players["Lou"]["pace"].corrected == 0.49
 }
