@@ -1,0 +1,143 @@
+// Compares the package with a plain list of marks, worked out in floats from the formulas in
+// README.md. The model calls nothing of the package's.
+import calibrator { Calibration, Fraction, Pool, ReportId }
+import ./samples { College, OutOfTen, Percent, Pro, Scouting, Youth, file }
+
+// With so few names, steps often meet the same scout or player.
+type Scout = ann | bo | cy
+type Player = kai | lou | max
+
+type Filled = pro(Scouting, Scouting) | college(OutOfTen, OutOfTen) | youth(Percent, Percent?)
+data Filing { scout: Scout, player: Player, filled: Filled }
+
+type Step = add(List<Filing>) | remove_report(u8) | remove_scout(Scout) | remove_player(Player)
+
+fn Filing.add_to(self, edit pool: Pool) -> ReportId {
+  (scout, player) = (@scout.name, @player.name)
+  match @filled {
+    :pro(pace, passing) => file(edit pool, scout, player, Pro { pace, passing })
+    :college(pace, vision) => file(edit pool, scout, player, College { pace, vision })
+    :youth(passing, vision) => file(edit pool, scout, player, Youth { passing, vision })
+  }
+}
+
+fn Filing.grade(self, field: Str) -> F64? {
+  match (@filled, field) {
+    (:pro(mark, _), "pace") | (:pro(_, mark), "passing") => F64(mark - 20) / 60.0
+    (:college(mark, _), "pace") | (:college(_, mark), "vision") => F64(mark - 1) / 9.0
+    (:youth(mark, _), "passing") => F64(mark) / 100.0
+    (:youth(_, some(mark)), "vision") => F64(mark) / 100.0
+    else => none
+  }
+}
+
+const fields = ["pace", "passing", "vision"]
+
+fn mean(values: [F64]) -> F64? {
+  if values.is_empty() { none } else { values.sum() / F64(values.size) }
+}
+
+fn raw_mean(filings: [Filing]) -> F64? {
+  mean(filings.flat_map(filing => fields.filter_map(field => filing.grade(field))))
+}
+
+fn weight(filings: [Filing], scout: Scout, prior: Int) -> F64 {
+  filed = filings.count(filing => filing.scout == scout)
+  if filed == 0 { 0.0 } else { F64(filed) / F64(filed + prior) }
+}
+
+fn leniency(filings: [Filing], scout: Scout, prior: Int) -> F64 {
+  own = raw_mean(filings.filter(filing => filing.scout == scout)) else return 0.0
+  all = raw_mean(filings) else panic("the scout has filed")
+  weight(filings, scout, prior) * (own - all)
+}
+
+// The roundings on the way to a corrected grade add up to at most 4.5 billionths.
+fn is_close(found: Fraction?, expected: F64?) -> Bool {
+  match (found, expected) {
+    (some(a), some(b)) => (F64(a) - b).abs() <= 5e-9
+    (none, none) => true
+    else => false
+  }
+}
+
+fn expect_scouts(calibration: Calibration, filings: [Filing], prior: Int) {
+  expect is_close(calibration.pool_mean, raw_mean(filings))
+  for scout in Scout.all {
+    found = calibration.scouts.get(scout.name) else continue
+    own = filings.filter(filing => filing.scout == scout)
+    expect found.reports == own.size
+    expect is_close(found.raw_mean, raw_mean(own))
+    expect is_close(found.weight, weight(filings, scout, prior))
+    expect is_close(found.leniency, leniency(filings, scout, prior))
+  }
+}
+
+fn expect_players(calibration: Calibration, filings: [Filing], prior: Int) {
+  for player in Player.all {
+    grades = calibration.players.get(player.name) else continue
+    for field in fields {
+      rated = filings.filter(filing => filing.player == player and filing.grade(field) is not none)
+      expect grades.has(field) == not rated.is_empty()
+      found = grades.get(field) else continue
+      raw = mean(rated.filter_map(filing => filing.grade(field))) else panic("it's rated")
+      correction =
+        mean(rated.map(filing => leniency(filings, filing.scout, prior))) else panic("it's rated")
+      expect found.reports == rated.size
+      expect is_close(found.raw, raw) and is_close(found.correction, correction)
+      expect is_close(found.corrected, (raw - correction).clamp(0.0, 1.0))
+    }
+  }
+}
+
+type Steps = List<Step> where it.size <= 12
+
+test "a pool agrees with a plain list, as reports come and go" (steps: Steps, prior: u8) {
+  var pool = Pool.new(), filed = Map<ReportId, Filing>(), issued = List<ReportId>()
+  var scouts = Set<Text>(), players = Set<Text>()
+  for step in steps {
+    match step {
+      :add(filings) => for filing in filings {
+        id = filing.add_to(edit pool)
+        filed[id] = filing
+        issued.push(id)
+        scouts.add(filing.scout.name)
+        players.add(filing.player.name)
+      }
+      :remove_report(pick) => if not issued.is_empty() {
+        id = issued[Int(pick) % issued.size]
+        expect pool.remove_report(id) == filed.has(id)
+        filed.retain((other, _) => other != id)
+      }
+      :remove_scout(scout) => {
+        if pool.find_scout(scout.name) is some(id) { expect pool.remove_scout(id) }
+        filed.retain((_, filing) => filing.scout != scout)
+        scouts.retain(name => name != scout.name)
+      }
+      :remove_player(player) => {
+        if pool.find_player(player.name) is some(id) { expect pool.remove_player(id) }
+        filed.retain((_, filing) => filing.player != player)
+        players.retain(name => name != player.name)
+      }
+    }
+
+    for id in issued { expect pool.has_report(id) == filed.has(id) }
+    for id, filing in filed {
+      expect pool.scout_of(id) is some(scout) and pool.scout_name(scout) == filing.scout.name
+      expect pool.player_of(id) is some(player) and pool.player_name(player) == filing.player.name
+    }
+
+    calibration = pool.calibrate(prior)
+    expect Set.of(calibration.scouts.keys()) == scouts
+    expect Set.of(calibration.players.keys()) == players
+    expect_scouts(calibration, filed.values(), prior)
+    expect_players(calibration, filed.values(), prior)
+  }
+}
+
+test "the order that reports arrive in changes nothing" (filings: List<Filing>) {
+  var forward = Pool.new(), backward = Pool.new()
+  for filing in filings { _ = filing.add_to(edit forward) }
+  for filing in filings.reversed() { _ = filing.add_to(edit backward) }
+  expect forward.calibrate() == backward.calibrate()
+}
