@@ -51,9 +51,22 @@ pub fn fields_of<F: Form>() -> List<Field> fails BadField {
   fields
 }
 
+// A form's fields are found once, when the program is built, and not again for each report.
+const layout<F: Form>: Layout = layout_of<F>()
+
+type Layout = usable(List<Field>) | refused(BadField)
+
+fn layout_of<F: Form>() -> Layout {
+  :usable(fields_of<F>() catch refusal { return :refused(refusal) })
+}
+
 // Returns a rating for each field that's filled in.
 pub fn ratings_in<F: Form>(form: F) -> List<Rating> fails BadField {
-  fields = fields_of<F>()
+  fields = match layout<F> {
+    :usable(found) => found
+    :refused(refusal) => fail refusal
+  }
+
   var ratings = List<Rating>()
   for at, mark in form.marks() {
     if mark is some(given) {
