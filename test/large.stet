@@ -1,11 +1,8 @@
-// Pools a large generated season, in which each scout's true bias is known.
+// Pools a large generated season, in which each scout's true bias is known. An argument multiplies
+// its size. Optimize it for that, since a development build checks a whole IdMap on each addition.
 import arrays
 import calibrator { Pool }
 import random
-
-const scout_count = 200
-const player_count = 20_000
-const report_count = 500_000
 
 type Percent = Int where 0 <= it <= 100
 data Youth { pace: Percent, passing: Percent, vision: Percent, stamina: Percent }
@@ -14,7 +11,7 @@ data Youth { pace: Percent, passing: Percent, vision: Percent, stamina: Percent 
 fn bias(scout: Int) -> Int { scout % 21 - 10 }
 fn talent(player: Int) -> Int { 20 + player % 61 }
 
-fn season() -> Pool {
+fn season(scout_count: Int, player_count: Int, report_count: Int) -> Pool {
   var pool = Pool.new(), rng = random.new(1)
   for _ in 0..report_count {
     (scout, player) = (rng.below(scout_count), rng.below(player_count))
@@ -36,7 +33,13 @@ fn check_close(what: Str, found: F64, points: Int) {
 }
 
 fn main() {
-  var pool = season()
+  times = match Env.args() {
+    [] => 1
+    [arg, ..] => arg.to_int() else panic("the argument is a whole number")
+  }
+
+  (scout_count, player_count) = (21 * times, 2_000 * times)
+  var pool = season(scout_count, player_count, 50_000 * times)
   calibration = pool.calibrate()
   for scout in 0..scout_count {
     name = "scout {scout}"
