@@ -98,6 +98,11 @@ pub fn Pool.find_or_add_player(edit self, name: Str) -> PlayerId {
 pub fn Pool.add_report<F: Form>(edit self, scout: ScoutId, player: PlayerId, filled: F) -> ReportId
     fails BadField | BadReport {
   claim if fails { identical(self, old self) }
+  claim if succeeds { not (old self).has_report(result) }
+  claim if succeeds { @scout_of(result) == scout and @player_of(result) == player }
+  claim if succeeds {
+    every other: ReportId { other == result or @keeps(other, old self) }
+  }
 
   @file(scout, player, form.ratings_in(filled))
 }
@@ -148,7 +153,12 @@ pub fn Pool.remove_scout(edit self, scout: ScoutId) -> Bool {
     }
   }
 
-  while @authors.members_of(scout).last() is some(report) { _ = @remove_report(report) }
+  while @authors.members_of(scout).last() is some(report) {
+    decreases @reports.size()
+
+    _ = @remove_report(report)
+  }
+
   @scouts.remove(scout) is not none
 }
 
@@ -165,7 +175,12 @@ pub fn Pool.remove_player(edit self, player: PlayerId) -> Bool {
     }
   }
 
-  while @subjects.members_of(player).last() is some(report) { _ = @remove_report(report) }
+  while @subjects.members_of(player).last() is some(report) {
+    decreases @reports.size()
+
+    _ = @remove_report(report)
+  }
+
   @players.remove(player) is not none
 }
 
