@@ -61,6 +61,5 @@ proof fn rounding_keeps_order(lower: F64, higher: F64) {
 
   claim nearest_grade(lower) <= nearest_grade(higher)
 
-  prove lower * units_in_one <= higher * units_in_one
   prove (lower * units_in_one).round() <= (higher * units_in_one).round()
 }

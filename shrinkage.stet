@@ -91,10 +91,4 @@ proof fn kept_grows(units: Int, fewer: Int, more: Int, prior_reports: Int) {
   require units >= 0, 0 < fewer <= more, prior_reports >= 0
 
   claim 0 <= kept(units, fewer, prior_reports) <= kept(units, more, prior_reports)
-
-  spec less = kept(units, fewer, prior_reports)
-  prove less <= units
-  prove less * (fewer + prior_reports) <= units * fewer
-  prove less * (more - fewer) <= units * (more - fewer)
-  prove less * (more + prior_reports) <= units * more
 }
