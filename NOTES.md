@@ -16,7 +16,7 @@
 
 ## Other rules
 - A field with several ranges, from its type, that type's parents or its record, uses the tightest ends.
-- An open end on a whole number means the nearest value inside it, so `0 < it < 11` is 1 to 10. On a float or a Decimal it's used as written.
+- An end that the field doesn't allow moves inward to the nearest mark that it does. So on whole numbers `0 < it < 11` is 1 to 10, and `1 <= it <= 10, it % 2 == 0` is 2 to 10. If there's no such mark within 100,000 values of the end, the field is refused. The written ends stay if they already grade those marks as 0 and 1, as on an open range of F64s.
 - Names are compared exactly, so "Ann" and "ann" are two scouts. Two players who share a name need different keys, such as registration numbers.
 - A scout may report on a player more than once, and each report counts.
 - A scout's raw mean and the pool's mean are over single grades, so a longer form counts for more in them. A weight goes by the number of reports.

@@ -1,6 +1,6 @@
 // Finds the range that each field of a form declares, and grades a filled-in form by those ranges.
 
-import type_parts { Optional, Range, Rule }
+import type_parts { End, Optional, Range, Rule }
 import ./scale { Grade, Scale, is_scale }
 
 // A record whose fields are rated. A `data` record is one as it stands.
@@ -28,6 +28,7 @@ pub table Fault  | explanation: Str {
   no_low_end     | "has no declared range, only a high end"
   no_high_end    | "has no declared range, only a low end"
   unusable_range | "has a range whose width is zero, or can't be measured"
+  no_end_mark    | "allows no mark at or near an end of its range; write ends that it allows"
   no_name        | "has no name to be pooled by"
   repeated_name  | "is pooled by the same name as an earlier field"
 }
@@ -79,49 +80,71 @@ pub fn ratings_in<F: Form>(form: F) -> List<Rating> fails BadField {
 
 // What a form says about one of its fields. `field` is its name in the record, and `name` is the
 // one that it's pooled by.
-type Declaration { form: Text, field: Text, name: Text, is_number: Bool, ends: Ends }
+type Declaration { form: Text, field: Text, name: Text, finding: Finding }
+
+type Finding = usable(Scale) | refused(Fault)
 
 fn Declaration.refusal(self, fault: Fault) -> BadField {
   BadField { form: @form, field: @field, fault }
 }
 
 fn Declaration.scale(self) -> Scale fails BadField {
-  if not @is_number { fail @refusal(:not_a_number) }
-  if @ends.has_unreadable { fail @refusal(:unusable_range) }
-
-  match (@ends.lows.max(), @ends.highs.min()) {
-    (none, none) => fail @refusal(:no_range)
-    (none, some(_)) => fail @refusal(:no_low_end)
-    (some(_), none) => fail @refusal(:no_high_end)
-    (some(low), some(high)) if is_scale(low, high) => Scale { low, high }
-    (some(_), some(_)) => fail @refusal(:unusable_range)
+  match @finding {
+    :usable(scale) => scale
+    :refused(fault) => fail @refusal(fault)
   }
 }
 
-// Every bound on a field. There can be several, from its type, that type's parents and its record.
-type Ends { lows: List<F64> = [], highs: List<F64> = [], has_unreadable: Bool = false }
+fn finding_for<T: Mark>(ranges: [Range]) -> Finding {
+  :usable(scale_of<T>(ranges) catch fault { return :refused(fault) })
+}
 
-fn ends_of<T: Mark>(ranges: [Range]) -> Ends {
-  var ends = Ends {}
-  for range in ranges {
-    if range.low is some(end) {
-      if T.read_end(end.words) is some(low) {
-        ends.lows.push(low)
-      } else {
-        ends.has_unreadable = true
-      }
-    }
+// Returns the scale on which a field's lowest mark is a 0 and its highest is a 1. There can be
+// several ranges, from the field's type, that type's parents and its record.
+fn scale_of<T: Mark>(ranges: [Range]) -> Scale fails Fault {
+  if not T.is_number() { fail Fault.not_a_number }
 
-    if range.high is some(end) {
-      if T.read_end(end.words) is some(high) {
-        ends.highs.push(high)
-      } else {
-        ends.has_unreadable = true
-      }
-    }
+  lows = ranges.filter_map(range => range.low).map(end => bound_at<T>(end, 1))
+  highs = ranges.filter_map(range => range.high).map(end => bound_at<T>(end, -1))
+  (low, high) = match (lows.max_by(bound => bound.rank), highs.min_by(bound => bound.rank)) {
+    (none, none) => fail Fault.no_range
+    (none, some(_)) => fail Fault.no_low_end
+    (some(_), none) => fail Fault.no_high_end
+    (some(tightest_low), some(tightest_high)) => (tightest_low, tightest_high)
   }
 
-  ends
+  if not is_scale(low.written, high.written) { fail Fault.unusable_range }
+  lowest = first_allowed<T>(low.rank, high.rank) else fail Fault.no_end_mark
+  highest = first_allowed<T>(high.rank, low.rank) else fail Fault.no_end_mark
+  if not is_scale(lowest, highest) { fail Fault.unusable_range }
+
+  Scale { low: low.written, high: high.written }.fitted(lowest, highest)
+}
+
+// One end of a range. `rank` is that of the nearest value which is inside it.
+type Bound { written: F64, rank: i128 }
+
+fn bound_at<T: Mark>(end: End, inward: Int) -> Bound fails Fault {
+  words = end.words.replace("_", "")
+  written = T.read_end(words) else fail Fault.unusable_range
+  rank = T.rank_of(words) else fail Fault.unusable_range
+  Bound { written, rank: if end.is_open { rank + inward } else { rank } }
+}
+
+// The search for a field's lowest or highest mark runs in the build, so it has to stop somewhere.
+const max_tries = 100_000
+
+// Returns the first mark that T allows, going from one rank toward another. It asks the type, and
+// so heeds conditions of any kind.
+fn first_allowed<T: Mark>(from: i128, to: i128) -> F64? {
+  var rank = from
+  for _ in 0..max_tries {
+    if T.at_rank(rank) is some(value) { return value.mark() }
+    if rank == to { break }
+    rank += if rank < to { 1 } else { -1 }
+  }
+
+  none
 }
 
 // Returns the ranges that these rules put on the value of one part, which is "" for a type's `it`.
@@ -137,8 +160,7 @@ every record of Mark is Form {
         form: Self.facts.name,
         field: part.name,
         name: part.note else part.name,
-        is_number: T.is_number(),
-        ends: ends_of<T>(T.ranges() + ranges_on(part.name, Self.facts.rules)),
+        finding: finding_for<T>(T.ranges() + ranges_on(part.name, Self.facts.rules)),
       })
     }
 
@@ -154,71 +176,95 @@ every record of Mark is Form {
 
 // The type of a form's field. Every type has this, so that one which isn't a number can be refused
 // by its field's name.
-trait Mark reads {
+trait Mark reads, builds {
   is_number() -> Bool uses nothing { true }
   ranges() -> List<Range> uses nothing { [] }
 
   // Reads an end of a range. This has to round as `mark` does, or a mark at that end would miss it.
   read_end(words: Str) -> F64? uses nothing { words.to_float() }
 
+  // Ranks number a type's values in order, with no gaps. A whole number is its own rank.
+  rank_of(words: Str) -> i128? uses nothing {
+    i128.parse(words) catch _ { return none }
+  }
+
+  // Returns the value that has this rank, or none if the type doesn't allow it.
+  at_rank(rank: i128) -> Self? uses nothing
+
   mark(self) -> F64? uses nothing
 }
 
 Int is Mark {
+  fn at_rank(rank: i128) -> Int? { Int.of(rank) }
   fn mark(self) -> F64? { F64(self) }
 }
 
 i8 is Mark {
+  fn at_rank(rank: i128) -> i8? { i8.of(rank) }
   fn mark(self) -> F64? { F64(self) }
 }
 
 i16 is Mark {
+  fn at_rank(rank: i128) -> i16? { i16.of(rank) }
   fn mark(self) -> F64? { F64(self) }
 }
 
 i32 is Mark {
+  fn at_rank(rank: i128) -> i32? { i32.of(rank) }
   fn mark(self) -> F64? { F64(self) }
 }
 
 i128 is Mark {
+  fn at_rank(rank: i128) -> i128? { rank }
   fn mark(self) -> F64? { F64(self) }
 }
 
 u8 is Mark {
+  fn at_rank(rank: i128) -> u8? { u8.of(rank) }
   fn mark(self) -> F64? { F64(self) }
 }
 
 u16 is Mark {
+  fn at_rank(rank: i128) -> u16? { u16.of(rank) }
   fn mark(self) -> F64? { F64(self) }
 }
 
 u32 is Mark {
+  fn at_rank(rank: i128) -> u32? { u32.of(rank) }
   fn mark(self) -> F64? { F64(self) }
 }
 
 u64 is Mark {
+  fn at_rank(rank: i128) -> u64? { u64.of(rank) }
   fn mark(self) -> F64? { F64(self) }
 }
 
 F64 is Mark {
+  fn rank_of(words: Str) -> i128? { i128((try words.to_float()).ordered_bits()) }
+  fn at_rank(rank: i128) -> F64? { F64.from_ordered_bits(try u64.of(rank)) }
   fn mark(self) -> F64? { self }
 }
 
 // These have ranges of their own, which aren't rating scales. Their lines leave those out.
 Size is Mark {
+  fn at_rank(rank: i128) -> Size? { Size.of(try Int.of(rank)) }
   fn mark(self) -> F64? { F64(self) }
 }
 
 SafeInt is Mark {
+  fn at_rank(rank: i128) -> SafeInt? { SafeInt.of(try Int.of(rank)) }
   fn mark(self) -> F64? { F64(self) }
 }
 
 Ascii is Mark {
+  fn at_rank(rank: i128) -> Ascii? { Ascii.of(rank) }
   fn mark(self) -> F64? { F64(self) }
 }
 
 F32 is Mark {
   fn read_end(words: Str) -> F64? { F64(try words.to_f32()) }
+  fn rank_of(words: Str) -> i128? { i128((try words.to_f32()).ordered_bits()) }
+  fn at_rank(rank: i128) -> F32? { F32.from_ordered_bits(try u32.of(rank)) }
   fn mark(self) -> F64? { F64(self) }
 }
 
@@ -226,11 +272,15 @@ Optional<T: Mark> is Mark {
   fn is_number() -> Bool { T.is_number() }
   fn ranges() -> List<Range> { T.ranges() }
   fn read_end(words: Str) -> F64? { T.read_end(words) }
+  fn rank_of(words: Str) -> i128? { T.rank_of(words) }
+  fn at_rank(rank: i128) -> Self? { some(some(try T.at_rank(rank))) }
   fn mark(self) -> F64? { (try self).mark() }
 }
 
 every Decimal is Mark {
   fn read_end(words: Str) -> F64? { F64(try Self.read(words)) }
+  fn rank_of(words: Str) -> i128? { i128((try Self.read(words)).units) }
+  fn at_rank(rank: i128) -> Self? { Self.units(try Int.of(rank)) }
   fn mark(self) -> F64? { F64(self) }
 }
 
@@ -251,6 +301,15 @@ every wrapper of Mark is Mark {
     never
   }
 
+  fn rank_of(words: Str) -> i128? {
+    for _<T> in Self { return T.rank_of(words) }
+    never
+  }
+
+  fn at_rank(rank: i128) -> Self? {
+    Self { for _<T> => try T.at_rank(rank) } catch _ { return none }
+  }
+
   fn mark(self) -> F64? {
     for part in Self { return self[part].mark() }
     never
@@ -259,5 +318,6 @@ every wrapper of Mark is Mark {
 
 every other type is Mark {
   fn is_number() -> Bool { false }
+  fn at_rank(_rank: i128) -> Self? { none }
   fn mark(self) -> F64? { none }
 }

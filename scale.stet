@@ -28,6 +28,18 @@ pub fn Scale.grade(self, mark: F64) -> Grade {
   nearest_grade(@share(mark))
 }
 
+// Returns a scale that grades these two marks as 0 and 1. That's this one if it does so already, as
+// it does for the floats just inside an open range.
+pub fn Scale.fitted(self, lowest: F64, highest: F64) -> Scale {
+  require @low <= lowest, highest <= @high, is_scale(lowest, highest)
+
+  claim @low <= result.low <= lowest and highest <= result.high <= @high
+  claim result.grade(lowest) == 0 and result.grade(highest) == 1
+
+  if @grade(lowest) == 0 and @grade(highest) == 1 { return self }
+  Scale { low: lowest, high: highest }
+}
+
 fn Scale.share(self, mark: F64) -> F64 {
   require @low <= mark <= @high
 

@@ -1,0 +1,97 @@
+// The lowest mark that a field allows is a 0 and the highest is a 1, however its range is written.
+import calibrator { BadField, Form, Grade, Pool, fields_of }
+import ./samples { Scouting, file }
+
+data One<T> { pace: T }
+
+fn grades<F: Form>(form: F) -> List<Grade> {
+  var pool = Pool.new()
+  report = file(edit pool, "Ann", "Kai", form)
+  (pool.ratings_of(report) else panic("it was filed")).map(rating => rating.grade)
+}
+
+// Tries each whole mark from -300 to 300 that makes a form.
+fn expect_spread_over<F: Form>(form_with: fn(Int) -> F?) {
+  var found = List<Grade>()
+  for mark in -300..300 {
+    if form_with(mark) is some(form) { found.extend(grades(form)) }
+  }
+
+  expect found.first() == 0 and found.last() == 1
+  for at in 1..found.size { expect found[at - 1] < found[at] }
+}
+
+const pass_mark = 33
+fn is_odd(mark: Int) -> Bool { mark % 2 != 0 }
+
+type Fives = Scouting where it >= 30 and it % 5 == 0
+type Even = Int where 1 <= it <= 10, it % 2 == 0
+type Odd = Scouting where is_odd(it)
+type Passing = Scouting where it >= pass_mark and it % 5 == 0
+type Inner = Scouting where it != 20, it != 80
+type Split = Scouting where 25 <= it <= 30 or it == 70
+type Counted = Size where -5 <= it <= 5
+type Threes = distinct Int where -10 <= it <= 10, it % 3 == 0
+
+test "every whole mark that a type allows is graded, from 0 up to 1" {
+  expect_spread_over(mark => One<Fives> { pace: try Fives.of(mark) })
+  expect_spread_over(mark => One<Even> { pace: try Even.of(mark) })
+  expect_spread_over(mark => One<Even?> { pace: try Even.of(mark) })
+  expect_spread_over(mark => One<Odd> { pace: try Odd.of(mark) })
+  expect_spread_over(mark => One<Passing> { pace: try Passing.of(mark) })
+  expect_spread_over(mark => One<Inner> { pace: try Inner.of(mark) })
+  expect_spread_over(mark => One<Split> { pace: try Split.of(mark) })
+  expect_spread_over(mark => One<Counted> { pace: try Counted.of(mark) })
+  expect_spread_over(mark => One<Threes> { pace: try Threes.of(mark) })
+}
+
+data OnFields {
+  plain: Scouting where it >= 30,
+  stepped: Scouting where it >= 30 and it % 5 == 0,
+  even: Even,
+}
+
+test "a second condition on a field doesn't change how its marks are graded" {
+  expect grades(OnFields { plain: 30, stepped: 30, even: 2 }) == [0, 0, 0]
+  expect grades(OnFields { plain: 55, stepped: 55, even: 6 }) == [0.5, 0.5, 0.5]
+  expect grades(OnFields { plain: 80, stepped: 80, even: 10 }) == [1, 1, 1]
+}
+
+type Tenths = Decimal(1)
+type Halves = Tenths where 0 < it <= 1_000.2, it % 0.5 == 0
+
+data Open {
+  tenths: Tenths where 0 < it < 10,
+  halves: Halves,
+  narrow: F32 where 0.0 < it < 10.0,
+  wide: F64 where 0.0 < it < 1.0,
+  on_record: Tenths,
+} where 0 < on_record < 10
+
+test "the marks just inside an open range are a 0 and a 1" {
+  expect grades(Open { tenths: 0.1, halves: 0.5, narrow: 1e-45, wide: 5e-324, on_record: 0.1 })
+    == [0, 0, 0, 0, 0]
+  expect grades(Open {
+    tenths: 9.9,
+    halves: 1000,
+    narrow: 9.999999,
+    wide: 0.9999999999999999,
+    on_record: 9.9,
+  }) == [1, 1, 1, 1, 1]
+}
+
+fn is_high(mark: F64) -> Bool { mark >= 3.0 }
+
+type High = F64 where 1.0 <= it <= 10.0, is_high(it)
+type Lone = Int where 1 <= it <= 3, it % 2 == 0
+type Impossible = Int where 1 <= it <= 3, it % 5 == 0
+type Reached = Int where 1 <= it <= 200_000, it % 100_000 == 0
+type Unreached = Int where 1 <= it <= 200_002, it % 100_001 == 0
+
+test "a field is refused if its lowest and highest marks can't be found" {
+  expect fields_of<One<High>>() fails BadField { field: "pace", fault: :no_end_mark, .. }
+  expect fields_of<One<Impossible>>() fails BadField { fault: :no_end_mark, .. }
+  expect fields_of<One<Lone>>() fails BadField { fault: :unusable_range, .. }
+  expect fields_of<One<Unreached>>() fails BadField { fault: :no_end_mark, .. }
+  expect grades(One<Reached> { pace: 100_000 }) == [0]
+}
