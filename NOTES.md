@@ -21,4 +21,4 @@
 - A scout may report on a player more than once, and each report counts.
 - A scout's raw mean and the pool's mean are over single grades, so a longer form counts for more in them. A weight goes by the number of reports.
 - Means are rounded to the nearest billionth. A weight and a leniency are rounded toward zero.
-- A condition that isn't a plain range, such as `it >= 30 and it % 5 == 0`, gives no end. The field's other ranges are used, and it's refused if those lack one.
+- A comparison only gives an end if it always has to hold. So `1 <= it <= 5 or it == 9` isn't a range, and the field is refused unless it has another.

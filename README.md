@@ -34,7 +34,7 @@ demo/main.stet is a longer example, which `stet build demo/main.stet -o tmp/demo
 ## Forms
 A form is a `data` record. Each field is an integer, a float or a Decimal, and a higher mark is better. An optional field may be left blank. Fields that have the same name are pooled, whatever form they're on.
 
-Write both ends of each range, as in `where 0 <= it <= 100`, on the field, its type or the record. Use plain numbers or constants, and put any other condition after a comma: `where 20 <= it <= 80, it % 5 == 0`. The limits of a `u8` or a `Size` don't count as a range.
+Write both ends of each range, as in `where 0 <= it <= 100`, on the field, its type or the record. Use plain numbers or constants. On a type, another condition can follow a comma, as in `where 20 <= it <= 80, it % 5 == 0`. A field takes only one condition, so there write `where 20 <= it <= 80 and it % 5 == 0`. Beside such an `and`, the ends have to be plain numbers. The limits of a `u8` or a `Size` don't count as a range.
 
 A field with no range is refused by name, as in "TryoutForm.grit has no declared range", and so is one that isn't a number. To leave a field out, or to pool it under another name, import `Form` and give the record a line:
 

@@ -1,6 +1,7 @@
 // Finds the range that each field of a form declares, and grades a filled-in form by those ranges.
 
-import type_parts { End, Optional, Range, Rule }
+import type_parts { Optional }
+import ./limits { End, Limit }
 import ./scale { Grade, Scale, is_scale }
 
 // A record whose fields are rated. A `data` record is one as it stands.
@@ -27,6 +28,7 @@ pub table Fault  | explanation: Str {
   no_range       | "has no declared range"
   no_low_end     | "has no declared range, only a high end"
   no_high_end    | "has no declared range, only a low end"
+  joined_range   | "has no range that can be read; beside `and`, write its ends as plain numbers"
   unusable_range | "has a range whose width is zero, or can't be measured"
   no_end_mark    | "allows no mark at or near an end of its range; write ends that it allows"
   no_name        | "has no name to be pooled by"
@@ -95,22 +97,30 @@ fn Declaration.scale(self) -> Scale fails BadField {
   }
 }
 
-fn finding_for<T: Mark>(ranges: [Range]) -> Finding {
-  :usable(scale_of<T>(ranges) catch fault { return :refused(fault) })
+fn finding_for<T: Mark>(found: [Limit]) -> Finding {
+  :usable(scale_of<T>(found) catch fault { return :refused(fault) })
 }
 
 // Returns the scale on which a field's lowest mark is a 0 and its highest is a 1. There can be
 // several ranges, from the field's type, that type's parents and its record.
-fn scale_of<T: Mark>(ranges: [Range]) -> Scale fails Fault {
+fn scale_of<T: Mark>(found: [Limit]) -> Scale fails Fault {
   if not T.is_number() { fail Fault.not_a_number }
 
-  lows = ranges.filter_map(range => range.low).map(end => bound_at<T>(end, 1))
-  highs = ranges.filter_map(range => range.high).map(end => bound_at<T>(end, -1))
+  var lows = List<Bound>(), highs = List<Bound>()
+  for limit in found {
+    match limit {
+      :low(end) => lows.push(bound_at<T>(end, 1))
+      :high(end) => highs.push(bound_at<T>(end, -1))
+      :unread | :unread_part => {}
+    }
+  }
+
   (low, high) = match (lows.max_by(bound => bound.rank), highs.min_by(bound => bound.rank)) {
+    (some(tightest_low), some(tightest_high)) => (tightest_low, tightest_high)
+    _ if found.has(:unread_part) => fail Fault.joined_range
     (none, none) => fail Fault.no_range
     (none, some(_)) => fail Fault.no_low_end
     (some(_), none) => fail Fault.no_high_end
-    (some(tightest_low), some(tightest_high)) => (tightest_low, tightest_high)
   }
 
   if not is_scale(low.written, high.written) { fail Fault.unusable_range }
@@ -147,11 +157,6 @@ fn first_allowed<T: Mark>(from: i128, to: i128) -> F64? {
   none
 }
 
-// Returns the ranges that these rules put on the value of one part, which is "" for a type's `it`.
-fn ranges_on(part: Str, rules: [Rule]) -> List<Range> {
-  rules.filter_map(rule => rule.range).filter(range => range.part == part and range.unit == :number)
-}
-
 every record of Mark is Form {
   fn declarations() -> List<Declaration> {
     var declarations = List<Declaration>()
@@ -160,7 +165,7 @@ every record of Mark is Form {
         form: Self.facts.name,
         field: part.name,
         name: part.note else part.name,
-        finding: finding_for<T>(T.ranges() + ranges_on(part.name, Self.facts.rules)),
+        finding: finding_for<T>(T.limits() + limits.of_field(part.name, Self.facts.rules)),
       })
     }
 
@@ -178,7 +183,7 @@ every record of Mark is Form {
 // by its field's name.
 trait Mark reads, builds {
   is_number() -> Bool uses nothing { true }
-  ranges() -> List<Range> uses nothing { [] }
+  limits() -> List<Limit> uses nothing { [] }
 
   // Reads an end of a range. This has to round as `mark` does, or a mark at that end would miss it.
   read_end(words: Str) -> F64? uses nothing { words.to_float() }
@@ -270,7 +275,7 @@ F32 is Mark {
 
 Optional<T: Mark> is Mark {
   fn is_number() -> Bool { T.is_number() }
-  fn ranges() -> List<Range> { T.ranges() }
+  fn limits() -> List<Limit> { T.limits() }
   fn read_end(words: Str) -> F64? { T.read_end(words) }
   fn rank_of(words: Str) -> i128? { T.rank_of(words) }
   fn at_rank(rank: i128) -> Self? { some(some(try T.at_rank(rank))) }
@@ -291,8 +296,8 @@ every wrapper of Mark is Mark {
     never
   }
 
-  fn ranges() -> List<Range> {
-    for _<T> in Self { return T.ranges() + ranges_on("", Self.facts.rules) }
+  fn limits() -> List<Limit> {
+    for _<T> in Self { return T.limits() + limits.of_type(Self.facts.rules) }
     never
   }
 

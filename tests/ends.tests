@@ -95,3 +95,26 @@ test "a field is refused if its lowest and highest marks can't be found" {
   expect fields_of<One<Unreached>>() fails BadField { fault: :no_end_mark, .. }
   expect grades(One<Reached> { pace: 100_000 }) == [0]
 }
+
+data Joined {
+  fives: Int where 20 <= it <= 80 and it % 5 == 0,
+  even: u8 where it > 0 and it % 2 == 0 and it < 11,
+  halves: Tenths where it % 0.5 == 0 and -1_000.2 <= it <= 1_000.2,
+  float: F64 where 1.0 <= it <= 10.0 and it != 4.0,
+  narrowed: High where it >= 3.0 and it != 4.0,
+}
+
+test "a range can be joined to another condition by `and`" {
+  expect grades(Joined { fives: 20, even: 2, halves: -1000, float: 1.0, narrowed: 3.0 })
+    == [0, 0, 0, 0, 0]
+  expect grades(Joined { fives: 50, even: 6, halves: 0, float: 5.5, narrowed: 6.5 })
+    == [0.5, 0.5, 0.5, 0.5, 0.5]
+  expect grades(Joined { fives: 80, even: 10, halves: 1000, float: 10.0, narrowed: 10.0 })
+    == [1, 1, 1, 1, 1]
+}
+
+data Named { pace: Int where pass_mark <= it <= 80 and it % 5 == 0 }
+
+test "a joined range that can't be read isn't said to be missing" {
+  expect fields_of<Named>() fails BadField { field: "pace", fault: :joined_range, .. }
+}

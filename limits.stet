@@ -1,0 +1,129 @@
+// Reads the limits that a `where` puts on one value. The compiler gives the range of a condition
+// that's only a range, and just the source of any other, so those are read here.
+
+import type_parts { Range, Rule }
+
+pub type Limit =
+  | low(End)
+  | high(End)
+  // A condition that isn't a range, and stands alone or is joined to others by `and`.
+  | unread
+  | unread_part
+
+// `words` is a number, as it's written.
+pub data End { words: Text, is_open: Bool }
+
+// Returns the limits that a type's own rules put on it.
+pub fn of_type(rules: [Rule]) -> List<Limit> {
+  var limits = List<Limit>()
+  for rule in rules {
+    if rule.range is some(range) {
+      limits.extend(ends_of(range))
+      continue
+    }
+
+    words = words_in(rule.source)
+    conditions = split_at_and(words)
+    for condition in conditions {
+      limits.extend(read(condition, "it")
+        else [if conditions.size > 1 { :unread_part } else { :unread }])
+    }
+  }
+
+  limits
+}
+
+// Returns the limits that a record's rules put on one of its fields.
+pub fn of_field(field: Str, rules: [Rule]) -> List<Limit> {
+  rules.filter_map(rule => rule.range).filter(range => range.part == field).flat_map(ends_of)
+}
+
+fn ends_of(range: Range) -> List<Limit> {
+  var limits = List<Limit>()
+  if range.unit != :number { return limits }
+  if range.low is some(end) {
+    limits.push(:low(End { words: end.words, is_open: end.is_open }))
+  }
+
+  if range.high is some(end) {
+    limits.push(:high(End { words: end.words, is_open: end.is_open }))
+  }
+
+  limits
+}
+
+// Reads a condition that compares `name` with plain numbers, and returns none for any other.
+fn read(condition: [Text], name: Str) -> List<Limit>? {
+  match condition {
+    [left, sign, right] => [try compared(left, sign, right, name)]
+    [left, first, middle, second, right] => [
+      try compared(left, first, middle, name),
+      try compared(middle, second, right, name),
+    ]
+    else => none
+  }
+}
+
+fn compared(left: Str, sign: Str, right: Str, name: Str) -> Limit? {
+  (smaller, larger) = match sign {
+    "<" | "<=" => (left, right)
+    ">" | ">=" => (right, left)
+    else => return none
+  }
+
+  is_open = not sign.ends_with("=")
+  if larger == name and is_number(smaller) { return :low(End { words: smaller, is_open }) }
+  if smaller == name and is_number(larger) { return :high(End { words: larger, is_open }) }
+  none
+}
+
+// A constant may be named `inf` or `nan`, which would pass for a float.
+fn is_number(word: Str) -> Bool {
+  word.trim_prefix("-").get(0) is some('0'..='9') and word.replace("_", "").to_float() is not none
+}
+
+// Returns the conditions that all have to hold for this one to. `and` only says so where it's the
+// outermost operator, and so not beside an `or`, or in an `if` or a `match`.
+fn split_at_and(words: [Text]) -> List<[Text]> {
+  outer = outer_positions(words)
+  if outer.size == 2 and words[0] == "(" { return split_at_and(words[1..words.size - 1]) }
+  if outer.any(at => words[at] is "or" | "\{") { return [words] }
+
+  at = outer.first_where(at => words[at] == "and") else return [words]
+  split_at_and(words[..at]) + split_at_and(words[at + 1..])
+}
+
+// Returns the position of each word that isn't between brackets.
+fn outer_positions(words: [Text]) -> List<Size> {
+  var positions = List<Size>(), depth = 0
+  for at, word in words {
+    if word is ")" | "]" | "}" { depth -= 1 }
+    if depth == 0 { positions.push(at) }
+    if word is "(" | "[" | "\{" { depth += 1 }
+  }
+
+  positions
+}
+
+// Stet asks for spaces around an operator, so only brackets need to be set apart. What's in quotes
+// is left out.
+fn words_in(source: Str) -> List<Text> {
+  var spaced = "", quote: Char? = none, is_escaped = false
+  for char in source.chars {
+    if is_escaped {
+      is_escaped = false
+    } else if quote is some(opening) {
+      is_escaped = char == '\\' and opening != '`'
+      if char == opening { quote = none }
+    } else if char is '"' | '\'' | '`' {
+      quote = char
+      spaced.add("\"\"")
+    } else if char is '(' | ')' | '[' | ']' | '{' | '}' {
+      spaced.add(" {char} ")
+    } else {
+      spaced.push_char(char)
+    }
+  }
+
+  spaced.words().map(word => Text(word))
+}
