@@ -5,6 +5,8 @@
 - **What if a scout only sees strong players?** The spec measures a scout against the pool's mean, so that scout looks lenient, and those players are marked down. Comparing scouts on the players that they share would avoid this, but could break rule 3.
 - **Is "its weight" also a scout's say in the pooled grade?** It's taken to be only the weight of the leniency estimate. Every report on a player counts the same.
 - **May a corrected grade leave the scale?** It's taken that it may not, so it stops at 0 and at 1. The raw grade and the correction are given beside it, for ranking players who tie there.
+- **Which is the low end, if a field doesn't allow the one that it declares?** The spec maps through the declared range, and rule 1 goes by the marks that are allowed. They differ for `1 <= it <= 10, it % 2 == 0`. Rule 1 is followed, so a 2 there is a 0, while on a plain 1 to 10 form it's 0.111111111.
+- **Does a condition between two fields narrow them?** It's taken that it doesn't. Under `where floor < ceiling` on 20 to 80, both are graded from 20 to 80, though no report can have a ceiling of 20.
 
 ## Rules that must always hold
 1. The lowest mark that a field allows is a 0, and the highest is a 1. A better mark never gets a worse grade.

@@ -34,7 +34,9 @@ demo/main.stet is a longer example, which `stet build demo/main.stet -o tmp/demo
 ## Forms
 A form is a `data` record. Each field is an integer, a float or a Decimal, and a higher mark is better. An optional field may be left blank. Fields that have the same name are pooled, whatever form they're on.
 
-Write both ends of each range, as in `where 0 <= it <= 100`, on the field, its type or the record. Use plain numbers or constants. On a type, another condition can follow a comma, as in `where 20 <= it <= 80, it % 5 == 0`. A field takes only one condition, so there write `where 20 <= it <= 80 and it % 5 == 0`. Beside such an `and`, the ends have to be plain numbers. The limits of a `u8` or a `Size` don't count as a range.
+Write both ends of each range, as in `where 0 <= it <= 100`, on the field, its type or the record. Use plain numbers or constants. On a type, another condition can follow a comma, as in `where 20 <= it <= 80, it % 5 == 0`. A field takes only one condition, so there write `where 20 <= it <= 80 and it % 5 == 0`. Beside such an `and`, the ends have to be plain numbers. On the record, a condition about a single field has to be a range or a step, as in `where 20 <= pace <= 80, pace % 5 == 0`.
+
+The lowest mark that a field allows is a 0 and the highest is a 1, so `where 1 <= it <= 10, it % 2 == 0` is graded from 2 to 10. The limits of a `u8` or a `Size` don't count as a range.
 
 A field with no range is refused by name, as in "TryoutForm.grit has no declared range", and so is one that isn't a number. To leave a field out, or to pool it under another name, import `Form` and give the record a line:
 

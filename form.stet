@@ -29,6 +29,7 @@ pub table Fault  | explanation: Str {
   no_low_end     | "has no declared range, only a high end"
   no_high_end    | "has no declared range, only a low end"
   joined_range   | "has no range that can be read; beside `and`, write its ends as plain numbers"
+  record_rule    | "has a condition on its record that can't be read; put it on the field or its type"
   unusable_range | "has a range whose width is zero, or can't be measured"
   no_end_mark    | "allows no mark at or near an end of its range; write ends that it allows"
   no_name        | "has no name to be pooled by"
@@ -97,20 +98,22 @@ fn Declaration.scale(self) -> Scale fails BadField {
   }
 }
 
-fn finding_for<T: Mark>(found: [Limit]) -> Finding {
+fn finding_for<T: Mark>(from_record: List<Limit>?) -> Finding {
+  if not T.is_number() { return :refused(:not_a_number) }
+
+  found = T.limits() + (from_record else return :refused(:record_rule))
   :usable(scale_of<T>(found) catch fault { return :refused(fault) })
 }
 
 // Returns the scale on which a field's lowest mark is a 0 and its highest is a 1. There can be
 // several ranges, from the field's type, that type's parents and its record.
 fn scale_of<T: Mark>(found: [Limit]) -> Scale fails Fault {
-  if not T.is_number() { fail Fault.not_a_number }
-
-  var lows = List<Bound>(), highs = List<Bound>()
+  var lows = List<Bound>(), highs = List<Bound>(), steps = List<i128>()
   for limit in found {
     match limit {
       :low(end) => lows.push(bound_at<T>(end, 1))
       :high(end) => highs.push(bound_at<T>(end, -1))
+      :multiple_of(step) => steps.push(rank_of<T>(step))
       :unread | :unread_part => {}
     }
   }
@@ -124,8 +127,8 @@ fn scale_of<T: Mark>(found: [Limit]) -> Scale fails Fault {
   }
 
   if not is_scale(low.written, high.written) { fail Fault.unusable_range }
-  lowest = first_allowed<T>(low.rank, high.rank) else fail Fault.no_end_mark
-  highest = first_allowed<T>(high.rank, low.rank) else fail Fault.no_end_mark
+  lowest = first_allowed<T>(low.rank, high.rank, steps) else fail Fault.no_end_mark
+  highest = first_allowed<T>(high.rank, low.rank, steps) else fail Fault.no_end_mark
   if not is_scale(lowest, highest) { fail Fault.unusable_range }
 
   Scale { low: low.written, high: high.written }.fitted(lowest, highest)
@@ -135,21 +138,27 @@ fn scale_of<T: Mark>(found: [Limit]) -> Scale fails Fault {
 type Bound { written: F64, rank: i128 }
 
 fn bound_at<T: Mark>(end: End, inward: Int) -> Bound fails Fault {
-  words = end.words.replace("_", "")
-  written = T.read_end(words) else fail Fault.unusable_range
-  rank = T.rank_of(words) else fail Fault.unusable_range
+  written = T.read_end(end.words.replace("_", "")) else fail Fault.unusable_range
+  rank = rank_of<T>(end.words)
   Bound { written, rank: if end.is_open { rank + inward } else { rank } }
+}
+
+fn rank_of<T: Mark>(words: Str) -> i128 fails Fault {
+  T.rank_of(words.replace("_", "")) else fail Fault.unusable_range
 }
 
 // The search for a field's lowest or highest mark runs in the build, so it has to stop somewhere.
 const max_tries = 100_000
 
-// Returns the first mark that T allows, going from one rank toward another. It asks the type, and
-// so heeds conditions of any kind.
-fn first_allowed<T: Mark>(from: i128, to: i128) -> F64? {
+// Returns the first mark that T allows and that's a multiple of each step, going from one rank
+// toward another. It asks the type, and so heeds any kind of condition on that.
+fn first_allowed<T: Mark>(from: i128, to: i128, steps: [i128]) -> F64? {
   var rank = from
   for _ in 0..max_tries {
-    if T.at_rank(rank) is some(value) { return value.mark() }
+    if steps.all(step => T.is_multiple(rank, step)) and T.at_rank(rank) is some(value) {
+      return value.mark()
+    }
+
     if rank == to { break }
     rank += if rank < to { 1 } else { -1 }
   }
@@ -159,13 +168,15 @@ fn first_allowed<T: Mark>(from: i128, to: i128) -> F64? {
 
 every record of Mark is Form {
   fn declarations() -> List<Declaration> {
-    var declarations = List<Declaration>()
+    var names = List<Str>(), declarations = List<Declaration>()
+    names.extend(Self.facts.skipped)
+    for part in Self { names.push(part.name) }
     for part<T> in Self {
       declarations.push(Declaration {
         form: Self.facts.name,
         field: part.name,
         name: part.note else part.name,
-        finding: finding_for<T>(T.limits() + limits.of_field(part.name, Self.facts.rules)),
+        finding: finding_for<T>(limits.of_field(part.name, names, Self.facts.rules)),
       })
     }
 
@@ -192,6 +203,9 @@ trait Mark reads, builds {
   rank_of(words: Str) -> i128? uses nothing {
     i128.parse(words) catch _ { return none }
   }
+
+  // Takes the ranks of a value and a step.
+  is_multiple(rank: i128, step: i128) -> Bool uses nothing { rank % step == 0 }
 
   // Returns the value that has this rank, or none if the type doesn't allow it.
   at_rank(rank: i128) -> Self? uses nothing
@@ -246,6 +260,11 @@ u64 is Mark {
 
 F64 is Mark {
   fn rank_of(words: Str) -> i128? { i128((try words.to_float()).ordered_bits()) }
+
+  fn is_multiple(rank: i128, step: i128) -> Bool {
+    F64.from_ordered_bits(u64(rank)) % F64.from_ordered_bits(u64(step)) == 0.0
+  }
+
   fn at_rank(rank: i128) -> F64? { F64.from_ordered_bits(try u64.of(rank)) }
   fn mark(self) -> F64? { self }
 }
@@ -269,6 +288,11 @@ Ascii is Mark {
 F32 is Mark {
   fn read_end(words: Str) -> F64? { F64(try words.to_f32()) }
   fn rank_of(words: Str) -> i128? { i128((try words.to_f32()).ordered_bits()) }
+
+  fn is_multiple(rank: i128, step: i128) -> Bool {
+    F32.from_ordered_bits(u32(rank)) % F32.from_ordered_bits(u32(step)) == 0.0
+  }
+
   fn at_rank(rank: i128) -> F32? { F32.from_ordered_bits(try u32.of(rank)) }
   fn mark(self) -> F64? { F64(self) }
 }
@@ -278,6 +302,7 @@ Optional<T: Mark> is Mark {
   fn limits() -> List<Limit> { T.limits() }
   fn read_end(words: Str) -> F64? { T.read_end(words) }
   fn rank_of(words: Str) -> i128? { T.rank_of(words) }
+  fn is_multiple(rank: i128, step: i128) -> Bool { T.is_multiple(rank, step) }
   fn at_rank(rank: i128) -> Self? { some(some(try T.at_rank(rank))) }
   fn mark(self) -> F64? { (try self).mark() }
 }
@@ -308,6 +333,11 @@ every wrapper of Mark is Mark {
 
   fn rank_of(words: Str) -> i128? {
     for _<T> in Self { return T.rank_of(words) }
+    never
+  }
+
+  fn is_multiple(rank: i128, step: i128) -> Bool {
+    for _<T> in Self { return T.is_multiple(rank, step) }
     never
   }
 

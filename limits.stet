@@ -6,7 +6,8 @@ import type_parts { Range, Rule }
 pub type Limit =
   | low(End)
   | high(End)
-  // A condition that isn't a range, and stands alone or is joined to others by `and`.
+  | multiple_of(Text)
+  // A condition that is none of those, and stands alone or is joined to others by `and`.
   | unread
   | unread_part
 
@@ -33,10 +34,33 @@ pub fn of_type(rules: [Rule]) -> List<Limit> {
   limits
 }
 
-// Returns the limits that a record's rules put on one of its fields.
-pub fn of_field(field: Str, rules: [Rule]) -> List<Limit> {
-  rules.filter_map(rule => rule.range).filter(range => range.part == field).flat_map(ends_of)
+// Returns the limits that a record's rules put on one of its fields, or none if one can't be read.
+// A type can be asked which values it allows, but a record can't, so nothing may be passed over.
+// A condition that names several fields only says which marks go together, and limits none of them.
+pub fn of_field(field: Str, all_fields: [Str], rules: [Rule]) -> List<Limit>? {
+  var limits = List<Limit>()
+  for rule in rules {
+    if rule.range is some(range) {
+      if range.part == field { limits.extend(ends_of(range)) }
+      continue
+    }
+
+    words = words_in(rule.source)
+    for condition in split_at_and(words) {
+      if all_fields.all(name => mentions(condition, name) == (name == field)) {
+        limits.extend(try read(condition, field))
+      }
+    }
+  }
+
+  limits
 }
+
+fn mentions(condition: [Text], name: Str) -> Bool {
+  condition.any(word => word.trim_chars(around_a_name).cut('.').0 == name)
+}
+
+const around_a_name = ascii_set("-~,?")
 
 fn ends_of(range: Range) -> List<Limit> {
   var limits = List<Limit>()
@@ -52,9 +76,10 @@ fn ends_of(range: Range) -> List<Limit> {
   limits
 }
 
-// Reads a condition that compares `name` with plain numbers, and returns none for any other.
+// Reads a condition that compares `name` with plain numbers, or makes it a multiple of one.
 fn read(condition: [Text], name: Str) -> List<Limit>? {
   match condition {
+    [left, "%", step, "==", "0" | "0.0"] if left == name and is_number(step) => [:multiple_of(step)]
     [left, sign, right] => [try compared(left, sign, right, name)]
     [left, first, middle, second, right] => [
       try compared(left, first, middle, name),

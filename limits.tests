@@ -7,6 +7,7 @@ fn shown(limits: [Limit]) -> Text {
     .map(limit => match limit {
       :low(end) => "{if end.is_open { "above" } else { "from" }} {end.words}"
       :high(end) => "{if end.is_open { "below" } else { "to" }} {end.words}"
+      :multiple_of(step) => "by {step}"
       :unread => "unread"
       :unread_part => "part"
     })
@@ -14,6 +15,7 @@ fn shown(limits: [Limit]) -> Text {
 }
 
 test limits_in {
+  "it % 5 == 0 and it % 2 == 1"            => "by 5, part"
   "20 <= it <= 80 and is_even(it)"         => "from 20, to 80, part"
   "is_even(it) and 80 > it > -2.5"         => "part, below 80, above -2.5"
   "it >= 1  and\n  it != 4 and it < 1_000" => "from 1, part, below 1_000"
@@ -44,4 +46,20 @@ test "a comparison that needn't hold gives no end" {
 
 test "a bracket in quotes hides nothing" {
   expect limits_in("sign_of(it) != '(' and name_of(it) != `\\` and 1 <= it") == "part, part, from 1"
+}
+
+fn pace_limits_in(source: Str) -> Text {
+  rule = Rule { message: none, source, range: none }
+  shown(of_field("pace", ["pace", "vision"], [rule]) else return "refused")
+}
+
+test pace_limits_in {
+  "pace >= 30 and vision <= 70"                => "from 30"
+  "pace % 5 == 0 and is_odd(vision)"           => "by 5"
+  "pace <= vision and pace > 2"                => "above 2"
+  "is_near(pace, -vision) and 9 < limits.pace" => ""
+  `space != "pace"`                            => ""
+  "is_odd(pace) and vision <= 70"              => "refused"
+  "is_near(-pace, 3)"                          => "refused"
+  "pace.abs() > 3"                             => "refused"
 }

@@ -118,3 +118,37 @@ data Named { pace: Int where pass_mark <= it <= 80 and it % 5 == 0 }
 test "a joined range that can't be read isn't said to be missing" {
   expect fields_of<Named>() fails BadField { field: "pace", fault: :joined_range, .. }
 }
+
+data OnRecord { fives: Scouting, even: Int, halves: Tenths, float: F64, narrow: F32 }
+  where fives >= 28 and fives % 5 == 0 and 1 <= even <= 11,
+    even % 2 == 0,
+    -1.2 <= halves <= 1.2,
+    halves % 0.5 == 0,
+    0.0 <= float <= 6.0 and float % 3.0 == 0.0 and 0.0 <= narrow <= 6.0 and narrow % 3.0 == 0.0
+
+test "a record's ranges and steps count as a field's own do" {
+  expect grades(OnRecord { fives: 30, even: 2, halves: -1, float: 0.0, narrow: 0.0 })
+    == [0, 0, 0, 0, 0]
+  expect grades(OnRecord { fives: 55, even: 6, halves: 0, float: 3.0, narrow: 3.0 })
+    == [0.5, 0.5, 0.5, 0.5, 0.5]
+  expect grades(OnRecord { fives: 80, even: 10, halves: 1, float: 6.0, narrow: 6.0 })
+    == [1, 1, 1, 1, 1]
+}
+
+data OddOnRecord { pace: Scouting, vision: Scouting } where is_odd(vision)
+data BlankOrHigh { pace: Scouting? } where if pace is some(mark) { mark >= 30 }
+
+test "a field is refused if its record may rule out one of its ends" {
+  expect fields_of<OddOnRecord>() fails BadField { field: "vision", fault: :record_rule, .. }
+  expect fields_of<BlankOrHigh>() fails BadField { field: "pace", fault: :record_rule, .. }
+}
+
+data Related { floor: Scouting, ceiling: Scouting, age: Int }
+  where floor <= ceiling, age >= 18 or floor <= 60, is_odd(age)
+
+Related is Form { skip age }
+
+test "a condition between fields, or on a skipped one, changes no range" {
+  expect grades(Related { floor: 20, ceiling: 80, age: 19 }) == [0, 1]
+  expect grades(Related { floor: 80, ceiling: 80, age: 19 }) == [1, 1]
+}
