@@ -15,6 +15,7 @@
 4. With the same gap, a scout with fewer reports is never corrected more.
 5. Each report belongs to exactly one scout and one player, who are both in the pool, whatever is added or removed.
 6. A report that's refused or removed has no effect on any grade.
+7. An id never finds a scout or a player of another name, or a report that says something else, even in another pool.
 
 ## Other rules
 - A field with several ranges, from its type, that type's parents or its record, uses the tightest ends.

@@ -53,8 +53,10 @@ To have a bad form stop the build, write `const youth_fields = calibrator.fields
 | `find_or_add_scout(name)`, `find_or_add_player(name)` | Returns the id for a name, adding it if it's new. `find_scout` and `find_player` only look. |
 | `add_report(scout, player, form)` | Files a report and returns its id. It fails with `BadField` for a bad form, and with `BadReport` if the scout or the player is gone, or every field is blank. |
 | `remove_report(id)`, `remove_scout(id)`, `remove_player(id)` | Removes one. A scout's or a player's reports go too. |
-| `scout_of`, `player_of`, `ratings_of`, `has_report`, `reports_by`, `reports_on`, `scout_name`, `player_name` | Follows the links. Use an id only with the pool that made it. |
+| `scout_of`, `player_of`, `ratings_of`, `has_report`, `reports_by`, `reports_on`, `scout_name`, `player_name` | Follows the links. |
 | `calibrate(prior_reports: 5)` | Returns `pool_mean`, `scouts` and `players`, for the reports that are in the pool now. |
+
+An id from another pool is never taken for someone else. It's refused, as a removed one is, unless both pools happen to have given that id to the same name, or to a report that says the same. To be sure of finding someone in a second pool, look them up by the id's `name`.
 
 ## How grades are worked out
     grade     = (mark - low) / (high - low)

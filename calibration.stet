@@ -53,15 +53,15 @@ spec fn is_within_gap(estimate: ScoutEstimate, pool_mean: Grade?) -> Bool {
   pool_mean is some(mean) and shrinkage.is_between_zero_and(raw_mean - mean, estimate.leniency)
 }
 
-fn Pool.estimate(self, scout: ScoutId, pool_mean: Grade?, prior_reports: Size) -> ScoutEstimate {
-  reports = @reports_by(scout)
+fn Pool.estimate(self, scout: Id<Scout>, pool_mean: Grade?, prior_reports: Size) -> ScoutEstimate {
+  reports = @authors.members_of(scout)
   raw_mean = @mean_grade(reports) else return shrinkage.no_evidence
   mean = pool_mean else panic("a scout's grades are among the pool's")
   shrinkage.estimate(raw_mean, mean, reports.size, prior_reports)
 }
 
 // Returns the mean of all the grades in these reports, or none if there are none.
-fn Pool.mean_grade(self, reports: [ReportId]) -> Grade? {
+fn Pool.mean_grade(self, reports: [Id<Report>]) -> Grade? {
   var grades = Tally.new()
   for report in reports {
     for rating in @reports.at(report).ratings { grades.add(rating.grade) }
@@ -74,12 +74,12 @@ fn as_grade(mean: Offset) -> Grade { Grade.of(mean) else panic("a mean of grades
 
 fn Pool.pooled_grades(
   self,
-  player: PlayerId,
+  player: Id<Player>,
   estimates: Map<Text, ScoutEstimate>,
 ) -> Map<Text, PooledGrade> {
   var fields = Map<Text, FieldTally>()
-  for report in @reports_on(player) {
-    scout = @scout_of(report) else never
+  for report in @subjects.members_of(player) {
+    scout = @authors.owner_of(report) else never
     leniency = estimates[@scouts.name_of(scout)].leniency
     for rating in @reports.at(report).ratings {
       edit field = fields.get_or_insert(rating.field, FieldTally {})

@@ -2,9 +2,11 @@
 
 pub module
 
-part calibration
+part calibration, ids
 
+import fnv
 import idmap { Groups, Id, IdMap, NamedIdMap }
+import splitmix
 import ./form
 import ./scale
 import ./shrinkage
@@ -37,12 +39,7 @@ pub fn fields_of<F: Form>() -> List<Field> fails BadField { form.fields_of<F>() 
 
 pub type Scout {}
 pub type Player {}
-pub type Report { ratings: List<Rating> }
-
-// An id belongs to the pool that made it, and finds nothing once its subject has been removed.
-pub type ScoutId = Id<Scout>
-pub type PlayerId = Id<Player>
-pub type ReportId = Id<Report>
+pub type Report { ratings: List<Rating>, fingerprint: u64 }
 
 pub type BadReport = unknown_scout | unknown_player | blank
 
@@ -68,7 +65,7 @@ pub type Pool {
   claim @authors.joins(@scouts.by_id, @reports)
   claim @subjects.joins(@players.by_id, @reports)
   // Every report has a scout and a player. A Groups can't give it two.
-  claim every report: ReportId {
+  claim every report: Id<Report> {
     if @reports.has(report) {
       @authors.owner_of(report) is not none and @subjects.owner_of(report) is not none
     }
@@ -82,16 +79,16 @@ pub fn Pool.new() -> Pool {
 
 // Returns the scout who has this name, adding one if there's none.
 pub fn Pool.find_or_add_scout(edit self, name: Str) -> ScoutId {
-  claim @scout_name(result) is not none
+  claim @scout_name(result) == name
 
-  @scouts.find_or_add_by(name, _ => Scout {})
+  ScoutId { key: @scouts.find_or_add_by(name, _ => Scout {}), name }
 }
 
 // Returns the player who has this name, adding one if there's none.
 pub fn Pool.find_or_add_player(edit self, name: Str) -> PlayerId {
-  claim @player_name(result) is not none
+  claim @player_name(result) == name
 
-  @players.find_or_add_by(name, _ => Player {})
+  PlayerId { key: @players.find_or_add_by(name, _ => Player {}), name }
 }
 
 // Files a report on any form, with each field mapped onto the common scale.
@@ -109,7 +106,7 @@ pub fn Pool.add_report<F: Form>(edit self, scout: ScoutId, player: PlayerId, fil
 
 fn Pool.file(edit self, scout: ScoutId, player: PlayerId, take ratings: List<Rating>) -> ReportId
     fails BadReport {
-  claim succeeds == (@scouts.has(scout) and @players.has(player) and old ratings.size > 0)
+  claim succeeds == (@has_scout(scout) and @has_player(player) and old ratings.size > 0)
   claim if fails { identical(self, old self) }
   claim if succeeds { not (old self).has_report(result) }
   claim if succeeds { @scout_of(result) == scout and @player_of(result) == player }
@@ -117,16 +114,17 @@ fn Pool.file(edit self, scout: ScoutId, player: PlayerId, take ratings: List<Rat
     every other: ReportId { other == result or @keeps(other, old self) }
   }
 
-  if not @scouts.has(scout) { fail :unknown_scout }
-  if not @players.has(player) { fail :unknown_player }
+  if not @has_scout(scout) { fail :unknown_scout }
+  if not @has_player(player) { fail :unknown_player }
 
   // A blank report would add to its scout's weight, with no evidence behind it.
   if ratings.is_empty() { fail :blank }
 
-  report = @reports.add(Report { ratings })
-  @authors.put(scout, report)
-  @subjects.put(player, report)
-  report
+  fingerprint = fingerprint_of(scout.name, player.name, ratings)
+  key = @reports.add(Report { ratings, fingerprint })
+  @authors.put(scout.key, key)
+  @subjects.put(player.key, key)
+  ReportId { key, fingerprint }
 }
 
 // Removes a report, and returns false if it wasn't there. Its scout and its player stay.
@@ -136,9 +134,11 @@ pub fn Pool.remove_report(edit self, report: ReportId) -> Bool {
   claim every other: ReportId { other == report or @keeps(other, old self) }
   claim identical(@scouts, old @scouts) and identical(@players, old @players)
 
-  _ = @authors.remove_member(report)
-  _ = @subjects.remove_member(report)
-  @reports.remove(report) is not none
+  if not @has_report(report) { return false }
+
+  _ = @authors.remove_member(report.key)
+  _ = @subjects.remove_member(report.key)
+  @reports.remove(report.key) is not none
 }
 
 // Removes a scout and all of that scout's reports, and returns false if the scout wasn't there.
@@ -153,13 +153,15 @@ pub fn Pool.remove_scout(edit self, scout: ScoutId) -> Bool {
     }
   }
 
-  while @authors.members_of(scout).last() is some(report) {
+  if not @has_scout(scout) { return false }
+
+  while @authors.members_of(scout.key).last() is some(key) {
     decreases @reports.size()
 
-    _ = @remove_report(report)
+    _ = @remove_report(@report_id(key))
   }
 
-  @scouts.remove(scout) is not none
+  @scouts.remove(scout.key) is not none
 }
 
 // Removes a player and all the reports on that player, and returns false if the player wasn't
@@ -175,34 +177,45 @@ pub fn Pool.remove_player(edit self, player: PlayerId) -> Bool {
     }
   }
 
-  while @subjects.members_of(player).last() is some(report) {
+  if not @has_player(player) { return false }
+
+  while @subjects.members_of(player.key).last() is some(key) {
     decreases @reports.size()
 
-    _ = @remove_report(report)
+    _ = @remove_report(@report_id(key))
   }
 
-  @players.remove(player) is not none
+  @players.remove(player.key) is not none
 }
 
-pub fn Pool.find_scout(self, name: Str) -> ScoutId? { @scouts.find(name) }
-pub fn Pool.find_player(self, name: Str) -> PlayerId? { @players.find(name) }
+pub fn Pool.find_scout(self, name: Str) -> ScoutId? {
+  ScoutId { key: try @scouts.find(name), name }
+}
+
+pub fn Pool.find_player(self, name: Str) -> PlayerId? {
+  PlayerId { key: try @players.find(name), name }
+}
 
 pub fn Pool.scout_name(self, scout: ScoutId) -> Str? {
-  if @scouts.has(scout) { @scouts.name_of(scout) } else { none }
+  if @has_scout(scout) { @scouts.name_of(scout.key) } else { none }
 }
 
 pub fn Pool.player_name(self, player: PlayerId) -> Str? {
-  if @players.has(player) { @players.name_of(player) } else { none }
+  if @has_player(player) { @players.name_of(player.key) } else { none }
 }
 
-pub fn Pool.has_report(self, report: ReportId) -> Bool { @reports.has(report) }
+pub fn Pool.has_report(self, report: ReportId) -> Bool {
+  @reports.get(report.key)?.fingerprint == report.fingerprint
+}
 
 // Returns the scout who filed a report, or none if the report isn't in the pool.
 pub fn Pool.scout_of(self, report: ReportId) -> ScoutId? {
   claim (result is not none) == @has_report(report)
   claim if result is some(scout) { @scout_name(scout) is not none }
 
-  @authors.owner_of(report)
+  if not @has_report(report) { return none }
+  key = try @authors.owner_of(report.key)
+  ScoutId { key, name: @scouts.name_of(key) }
 }
 
 // Returns the player that a report is about, or none if the report isn't in the pool.
@@ -210,27 +223,33 @@ pub fn Pool.player_of(self, report: ReportId) -> PlayerId? {
   claim (result is not none) == @has_report(report)
   claim if result is some(player) { @player_name(player) is not none }
 
-  @subjects.owner_of(report)
+  if not @has_report(report) { return none }
+  key = try @subjects.owner_of(report.key)
+  PlayerId { key, name: @players.name_of(key) }
 }
 
 // Returns a report's ratings before any correction, or none if the report isn't in the pool.
-pub fn Pool.ratings_of(self, report: ReportId) -> [Rating]? { (try @reports.get(report)).ratings }
-
-pub fn Pool.reports_by(self, scout: ScoutId) -> [ReportId] {
-  claim every report: ReportId { result.has(report) == (@scout_of(report) == scout) }
-
-  @authors.members_of(scout)
+pub fn Pool.ratings_of(self, report: ReportId) -> [Rating]? {
+  if @has_report(report) { @reports.at(report.key).ratings } else { none }
 }
 
-pub fn Pool.reports_on(self, player: PlayerId) -> [ReportId] {
+pub fn Pool.reports_by(self, scout: ScoutId) -> List<ReportId> {
+  claim every report: ReportId { result.has(report) == (@scout_of(report) == scout) }
+
+  if not @has_scout(scout) { return [] }
+  @authors.members_of(scout.key).map(key => @report_id(key))
+}
+
+pub fn Pool.reports_on(self, player: PlayerId) -> List<ReportId> {
   claim every report: ReportId { result.has(report) == (@player_of(report) == player) }
 
-  @subjects.members_of(player)
+  if not @has_player(player) { return [] }
+  @subjects.members_of(player.key).map(key => @report_id(key))
 }
 
 // Says that a report is as it was in an earlier pool: absent from both, or the same in both.
 spec fn Pool.keeps(self, report: ReportId, earlier: Pool) -> Bool {
   @scout_of(report) == earlier.scout_of(report)
     and @player_of(report) == earlier.player_of(report)
-    and identical(@reports.get(report), earlier.reports.get(report))
+    and identical(@ratings_of(report), earlier.ratings_of(report))
 }

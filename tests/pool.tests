@@ -86,3 +86,52 @@ test "a removed scout's or player's id is refused, even once the name is back" {
   expect pool.add_report(old_ann, kai, Youth { pace: 10 }) fails :unknown_scout
   expect pool.add_report(ann, old_kai, Youth { pace: 10 }) fails :unknown_player
 }
+
+test "another pool's scout or player is refused, and not taken for one of this pool's" {
+  var ours = Pool.new(), theirs = Pool.new()
+  report = file(edit ours, "Ann", "Kai", Youth { pace: 10 })
+  ann = ours.find_or_add_scout("Ann")
+  kai = ours.find_or_add_player("Kai")
+  bo = theirs.find_or_add_scout("Bo")
+  lou = theirs.find_or_add_player("Lou")
+
+  expect ours.add_report(bo, kai, Youth { pace: 20 }) fails :unknown_scout
+  expect ours.add_report(ann, lou, Youth { pace: 20 }) fails :unknown_player
+  expect ours.scout_name(bo) is none and ours.player_name(lou) is none
+  expect ours.reports_by(bo).is_empty() and ours.reports_on(lou).is_empty()
+  expect not ours.remove_scout(bo)
+  expect not ours.remove_player(lou)
+  expect ours.reports_by(ann) == [report] and ours.reports_on(kai) == [report]
+}
+
+test "another pool's report finds nothing, if it differs in any way" {
+  var ours = Pool.new(), theirs = Pool.new()
+  report = file(edit ours, "Ann", "Kai", Youth { pace: 10 })
+  (scout, player, form) = each(
+    ("Bo", "Kai", Youth { pace: 10 }),
+    ("Ann", "Lou", Youth { pace: 10 }),
+    ("Kai", "Ann", Youth { pace: 10 }),
+    ("An", "nKai", Youth { pace: 10 }),
+    ("Ann", "Kai", Youth { pace: 11 }),
+    ("Ann", "Kai", Youth { vision: 10 }),
+    ("Ann", "Kai", Youth { pace: 10, vision: 0 }),
+  )
+
+  foreign = file(edit theirs, scout, player, form)
+  expect not ours.has_report(foreign) and ours.ratings_of(foreign) is none
+  expect ours.scout_of(foreign) is none and ours.player_of(foreign) is none
+  expect not ours.remove_report(foreign)
+  expect ours.has_report(report)
+}
+
+test "copies of a pool share the ids from before they parted, and not later ones" {
+  var ours = Pool.new()
+  ann = ours.find_or_add_scout("Ann")
+  kai = ours.find_or_add_player("Kai")
+  var theirs = copy ours
+  _ = ours.find_or_add_scout("Bo")
+  cy = theirs.find_or_add_scout("Cy")
+
+  expect theirs.add_report(ann, kai, Youth { pace: 20 }) succeeds
+  expect ours.add_report(cy, kai, Youth { pace: 20 }) fails :unknown_scout
+}
