@@ -73,20 +73,37 @@ pub type Pool {
 
 pub fn Pool.new() -> Pool {
   claim every report: ReportId { not result.has_report(report) }
+  claim every name: Text {
+    result.find_scout(name) is none and result.find_player(name) is none
+  }
 
   Pool {}
 }
 
 // Returns the scout who has this name, adding one if there's none.
 pub fn Pool.find_or_add_scout(edit self, name: Str) -> ScoutId {
-  claim @scout_name(result) == name
+  claim @scout_name(result) == name and @find_scout(name) == result
+  claim if (old self).find_scout(name) is some(known) { result == known }
+  claim every other: Text {
+    other == name or @find_scout(other) == (old self).find_scout(other)
+  }
+
+  claim identical(@players, old @players)
+  claim every key: Id<Report> { @keeps(key, old self) }
 
   ScoutId { key: @scouts.find_or_add_by(name, _ => Scout {}), name }
 }
 
 // Returns the player who has this name, adding one if there's none.
 pub fn Pool.find_or_add_player(edit self, name: Str) -> PlayerId {
-  claim @player_name(result) == name
+  claim @player_name(result) == name and @find_player(name) == result
+  claim if (old self).find_player(name) is some(known) { result == known }
+  claim every other: Text {
+    other == name or @find_player(other) == (old self).find_player(other)
+  }
+
+  claim identical(@scouts, old @scouts)
+  claim every key: Id<Report> { @keeps(key, old self) }
 
   PlayerId { key: @players.find_or_add_by(name, _ => Player {}), name }
 }
@@ -95,10 +112,11 @@ pub fn Pool.find_or_add_player(edit self, name: Str) -> PlayerId {
 pub fn Pool.add_report<F: Form>(edit self, scout: ScoutId, player: PlayerId, filled: F) -> ReportId
     fails BadField | BadReport {
   claim if fails { identical(self, old self) }
-  claim if succeeds { not (old self).has_report(result) }
+  claim if succeeds { not (old @reports).has(result.key) }
   claim if succeeds { @scout_of(result) == scout and @player_of(result) == player }
+  claim identical(@scouts, old @scouts) and identical(@players, old @players)
   claim if succeeds {
-    every other: ReportId { other == result or @keeps(other, old self) }
+    every key: Id<Report> { key == result.key or @keeps(key, old self) }
   }
 
   @file(scout, player, form.ratings_in(filled))
@@ -108,10 +126,11 @@ fn Pool.file(edit self, scout: ScoutId, player: PlayerId, take ratings: List<Rat
     fails BadReport {
   claim succeeds == (@has_scout(scout) and @has_player(player) and old ratings.size > 0)
   claim if fails { identical(self, old self) }
-  claim if succeeds { not (old self).has_report(result) }
+  claim if succeeds { not (old @reports).has(result.key) }
   claim if succeeds { @scout_of(result) == scout and @player_of(result) == player }
+  claim identical(@scouts, old @scouts) and identical(@players, old @players)
   claim if succeeds {
-    every other: ReportId { other == result or @keeps(other, old self) }
+    every key: Id<Report> { key == result.key or @keeps(key, old self) }
   }
 
   if not @has_scout(scout) { fail :unknown_scout }
@@ -131,7 +150,8 @@ fn Pool.file(edit self, scout: ScoutId, player: PlayerId, take ratings: List<Rat
 pub fn Pool.remove_report(edit self, report: ReportId) -> Bool {
   claim result == (old self).has_report(report)
   claim not @has_report(report)
-  claim every other: ReportId { other == report or @keeps(other, old self) }
+  claim if result { not @reports.has(report.key) }
+  claim every key: Id<Report> { result and key == report.key or @keeps(key, old self) }
   claim identical(@scouts, old @scouts) and identical(@players, old @players)
 
   if not @has_report(report) { return false }
@@ -143,22 +163,33 @@ pub fn Pool.remove_report(edit self, report: ReportId) -> Bool {
 
 // Removes a scout and all of that scout's reports, and returns false if the scout wasn't there.
 pub fn Pool.remove_scout(edit self, scout: ScoutId) -> Bool {
-  claim result == ((old self).scout_name(scout) is not none)
-  claim @scout_name(scout) is none
-  claim every report: ReportId {
-    if (old self).scout_of(report) == scout {
-      not @has_report(report)
+  claim result == (old self).has_scout(scout)
+  claim not @has_scout(scout)
+  claim every name: Text {
+    @find_scout(name)
+      == if result and name == scout.name { none } else { (old self).find_scout(name) }
+  }
+
+  claim identical(@players, old @players)
+  claim every key: Id<Report> {
+    if result and (old @authors).owner_of(key) == scout.key {
+      not @reports.has(key)
     } else {
-      @keeps(report, old self)
+      @keeps(key, old self)
     }
   }
 
   if not @has_scout(scout) { return false }
 
-  while @authors.members_of(scout.key).last() is some(key) {
+  while @authors.members_of(scout.key).last() is some(last) {
+    invariant identical(@scouts, old @scouts) and identical(@players, old @players)
+    invariant every key: Id<Report> {
+      @keeps(key, old self) or (old @authors).owner_of(key) == scout.key and not @reports.has(key)
+    }
+
     decreases @reports.size()
 
-    _ = @remove_report(@report_id(key))
+    _ = @remove_report(@report_id(last))
   }
 
   @scouts.remove(scout.key) is not none
@@ -167,40 +198,63 @@ pub fn Pool.remove_scout(edit self, scout: ScoutId) -> Bool {
 // Removes a player and all the reports on that player, and returns false if the player wasn't
 // there.
 pub fn Pool.remove_player(edit self, player: PlayerId) -> Bool {
-  claim result == ((old self).player_name(player) is not none)
-  claim @player_name(player) is none
-  claim every report: ReportId {
-    if (old self).player_of(report) == player {
-      not @has_report(report)
+  claim result == (old self).has_player(player)
+  claim not @has_player(player)
+  claim every name: Text {
+    @find_player(name)
+      == if result and name == player.name { none } else { (old self).find_player(name) }
+  }
+
+  claim identical(@scouts, old @scouts)
+  claim every key: Id<Report> {
+    if result and (old @subjects).owner_of(key) == player.key {
+      not @reports.has(key)
     } else {
-      @keeps(report, old self)
+      @keeps(key, old self)
     }
   }
 
   if not @has_player(player) { return false }
 
-  while @subjects.members_of(player.key).last() is some(key) {
+  while @subjects.members_of(player.key).last() is some(last) {
+    invariant identical(@scouts, old @scouts) and identical(@players, old @players)
+    invariant every key: Id<Report> {
+      @keeps(key, old self) or (old @subjects).owner_of(key) == player.key and not @reports.has(key)
+    }
+
     decreases @reports.size()
 
-    _ = @remove_report(@report_id(key))
+    _ = @remove_report(@report_id(last))
   }
 
   @players.remove(player.key) is not none
 }
 
 pub fn Pool.find_scout(self, name: Str) -> ScoutId? {
+  claim if result is some(scout) { scout.name == name and @scout_name(scout) == name }
+
   ScoutId { key: try @scouts.find(name), name }
 }
 
 pub fn Pool.find_player(self, name: Str) -> PlayerId? {
+  claim if result is some(player) { player.name == name and @player_name(player) == name }
+
   PlayerId { key: try @players.find(name), name }
 }
 
 pub fn Pool.scout_name(self, scout: ScoutId) -> Str? {
+  // An id finds nobody but the scout that it names, whichever pool made it.
+  claim (result is not none) == @has_scout(scout)
+  claim if result is some(name) { name == scout.name }
+
   if @has_scout(scout) { @scouts.name_of(scout.key) } else { none }
 }
 
 pub fn Pool.player_name(self, player: PlayerId) -> Str? {
+  // An id finds nobody but the player that it names, whichever pool made it.
+  claim (result is not none) == @has_player(player)
+  claim if result is some(name) { name == player.name }
+
   if @has_player(player) { @players.name_of(player.key) } else { none }
 }
 
@@ -215,6 +269,7 @@ pub fn Pool.scout_of(self, report: ReportId) -> ScoutId? {
 
   if not @has_report(report) { return none }
   key = try @authors.owner_of(report.key)
+  proof name_finds(@scouts, key)
   ScoutId { key, name: @scouts.name_of(key) }
 }
 
@@ -225,6 +280,7 @@ pub fn Pool.player_of(self, report: ReportId) -> PlayerId? {
 
   if not @has_report(report) { return none }
   key = try @subjects.owner_of(report.key)
+  proof name_finds(@players, key)
   PlayerId { key, name: @players.name_of(key) }
 }
 
@@ -248,8 +304,30 @@ pub fn Pool.reports_on(self, player: PlayerId) -> List<ReportId> {
 }
 
 // Says that a report is as it was in an earlier pool: absent from both, or the same in both.
-spec fn Pool.keeps(self, report: ReportId, earlier: Pool) -> Bool {
-  @scout_of(report) == earlier.scout_of(report)
-    and @player_of(report) == earlier.player_of(report)
-    and identical(@ratings_of(report), earlier.ratings_of(report))
+spec fn Pool.keeps(self, key: Id<Report>, earlier: Pool) -> Bool {
+  identical(@reports.get(key), earlier.reports.get(key))
+    and @authors.owner_of(key) == earlier.authors.owner_of(key)
+    and @subjects.owner_of(key) == earlier.subjects.owner_of(key)
+    and (if @authors.owner_of(key) is some(scout) {
+      @scouts.name_of(scout) == earlier.scouts.name_of(scout)
+    })
+    and (if @subjects.owner_of(key) is some(player) {
+      @players.name_of(player) == earlier.players.name_of(player)
+    })
+}
+
+// A caller can't tell a report that's kept from the one that it was.
+pub proof fn kept_report_reads_the_same(pool: Pool, earlier: Pool, report: ReportId) {
+  require pool.keeps(report.key, earlier)
+
+  claim pool.has_report(report) == earlier.has_report(report)
+  claim pool.scout_of(report) == earlier.scout_of(report)
+  claim pool.player_of(report) == earlier.player_of(report)
+  claim identical(pool.ratings_of(report), earlier.ratings_of(report))
+}
+
+proof fn name_finds<T>(named: NamedIdMap<Text, T>, key: Id<T>) {
+  require named.has(key)
+
+  claim named.find(named.name_of(key)) == key
 }
