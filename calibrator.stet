@@ -111,6 +111,15 @@ pub fn Pool.find_or_add_player(edit self, name: Str) -> PlayerId {
 // Files a report on any form, with each field mapped onto the common scale.
 pub fn Pool.add_report<F: Form>(edit self, scout: ScoutId, player: PlayerId, filled: F) -> ReportId
     fails BadField | BadReport {
+  claim succeeds
+    == (form.is_usable<F>()
+      and (old self).has_scout(scout)
+      and (old self).has_player(player)
+      and not form.is_blank(filled))
+  claim if succeeds {
+    @ratings_of(result) is some(ratings) and form.are_ratings_of(ratings, filled)
+  }
+
   claim if fails { identical(self, old self) }
   claim if succeeds { not (old @reports).has(result.key) }
   claim if succeeds { @scout_of(result) == scout and @player_of(result) == player }
@@ -125,6 +134,10 @@ pub fn Pool.add_report<F: Form>(edit self, scout: ScoutId, player: PlayerId, fil
 fn Pool.file(edit self, scout: ScoutId, player: PlayerId, take ratings: List<Rating>) -> ReportId
     fails BadReport {
   claim succeeds == (@has_scout(scout) and @has_player(player) and old ratings.size > 0)
+  claim if succeeds {
+    @ratings_of(result) is some(filed) and identical(filed, old ratings[..])
+  }
+
   claim if fails { identical(self, old self) }
   claim if succeeds { not (old @reports).has(result.key) }
   claim if succeeds { @scout_of(result) == scout and @player_of(result) == player }
