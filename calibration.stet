@@ -32,13 +32,11 @@ pub data PooledGrade {
 // mean is corrected. With 0, nothing is shrunk.
 pub fn Pool.calibrate(self, prior_reports: Size = 5) -> Calibration {
   claim every _, estimate in result.scouts { is_within_gap(estimate, result.pool_mean) }
+  claim @is_mean_of(result.pool_mean, @reports.ids())
+  claim @are_estimates(result.scouts, result.pool_mean, prior_reports)
 
   pool_mean = @mean_grade(@reports.ids())
-  var scouts = Map<Text, ScoutEstimate>()
-  for scout in @scouts.by_id.ids() {
-    scouts[@scouts.name_of(scout)] = @estimate(scout, pool_mean, prior_reports)
-  }
-
+  scouts = @estimates(pool_mean, prior_reports)
   var players = Map<Text, Map<Text, PooledGrade>>()
   for player in @players.by_id.ids() {
     players[@players.name_of(player)] = @pooled_grades(player, scouts)
@@ -47,13 +45,32 @@ pub fn Pool.calibrate(self, prior_reports: Size = 5) -> Calibration {
   Calibration { pool_mean, scouts, players }
 }
 
-// Says that a scout's correction lies between zero and the gap from the pool's mean.
-spec fn is_within_gap(estimate: ScoutEstimate, pool_mean: Grade?) -> Bool {
-  raw_mean = estimate.raw_mean else return estimate.leniency == 0
-  pool_mean is some(mean) and shrinkage.is_between_zero_and(raw_mean - mean, estimate.leniency)
+fn Pool.estimates(self, pool_mean: Grade?, prior_reports: Size) -> Map<Text, ScoutEstimate> {
+  claim every _, estimate in result { is_within_gap(estimate, pool_mean) }
+  claim @are_estimates(result, pool_mean, prior_reports)
+
+  var estimates = Map<Text, ScoutEstimate>()
+  scouts = @scouts.by_id.ids()
+  for at, scout in scouts {
+    invariant every name: Text {
+      estimates.has(name) == (@scouts.find(name) is some(key) and scouts[..at].has(key))
+    }
+
+    invariant every name, estimate in estimates {
+      @scouts.find(name) is some(key) and @is_estimate_of(estimate, key, pool_mean, prior_reports)
+    }
+
+    proof name_finds(@scouts, scout)
+    estimates[@scouts.name_of(scout)] = @estimate(scout, pool_mean, prior_reports)
+  }
+
+  estimates
 }
 
 fn Pool.estimate(self, scout: Id<Scout>, pool_mean: Grade?, prior_reports: Size) -> ScoutEstimate {
+  claim is_within_gap(result, pool_mean)
+  claim @is_estimate_of(result, scout, pool_mean, prior_reports)
+
   reports = @authors.members_of(scout)
   raw_mean = @mean_grade(reports) else return shrinkage.no_evidence
   mean = pool_mean else panic("a scout's grades are among the pool's")
@@ -62,9 +79,22 @@ fn Pool.estimate(self, scout: Id<Scout>, pool_mean: Grade?, prior_reports: Size)
 
 // Returns the mean of all the grades in these reports, or none if there are none.
 fn Pool.mean_grade(self, reports: [Id<Report>]) -> Grade? {
+  claim @is_mean_of(result, reports)
+  claim (result is none) == reports.is_empty()
+
   var grades = Tally.new()
-  for report in reports {
-    for rating in @reports.at(report).ratings { grades.add(rating.grade) }
+  for at, report in reports {
+    invariant grades.total == @grade_total(reports[..at])
+    invariant grades.count == @grade_count(reports[..at]) and grades.count >= at
+
+    ratings = @reports.at(report).ratings
+    spec before = grades
+    for done, rating in ratings {
+      invariant grades.total == before.total + total_of(ratings[..done])
+      invariant grades.count == before.count + done
+
+      grades.add(rating.grade)
+    }
   }
 
   as_grade(try grades.mean())

@@ -2,7 +2,7 @@
 
 pub module
 
-part calibration, ids
+part calibration, formulas, ids
 
 import fnv
 import idmap { Groups, Id, IdMap, NamedIdMap }
@@ -39,7 +39,9 @@ pub fn fields_of<F: Form>() -> List<Field> fails BadField { form.fields_of<F>() 
 
 pub type Scout {}
 pub type Player {}
+
 pub type Report { ratings: List<Rating>, fingerprint: u64 }
+  claim @ratings.size > 0
 
 pub type BadReport = unknown_scout | unknown_player | blank
 
@@ -343,4 +345,7 @@ proof fn name_finds<T>(named: NamedIdMap<Text, T>, key: Id<T>) {
   require named.has(key)
 
   claim named.find(named.name_of(key)) == key
+  claim every name: Text {
+    if named.find(name) == key { name == named.name_of(key) }
+  }
 }
