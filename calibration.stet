@@ -34,14 +34,11 @@ pub fn Pool.calibrate(self, prior_reports: Size = 5) -> Calibration {
   claim every _, estimate in result.scouts { is_within_gap(estimate, result.pool_mean) }
   claim @is_mean_of(result.pool_mean, @reports.ids())
   claim @are_estimates(result.scouts, result.pool_mean, prior_reports)
+  claim @are_players_grades(result.players, result.scouts)
 
   pool_mean = @mean_grade(@reports.ids())
   scouts = @estimates(pool_mean, prior_reports)
-  var players = Map<Text, Map<Text, PooledGrade>>()
-  for player in @players.by_id.ids() {
-    players[@players.name_of(player)] = @pooled_grades(player, scouts)
-  }
-
+  players = @players_grades(scouts)
   Calibration { pool_mean, scouts, players }
 }
 
@@ -102,30 +99,110 @@ fn Pool.mean_grade(self, reports: [Id<Report>]) -> Grade? {
 
 fn as_grade(mean: Offset) -> Grade { Grade.of(mean) else panic("a mean of grades isn't negative") }
 
+fn Pool.players_grades(
+  self,
+  estimates: Map<Text, ScoutEstimate>,
+) -> Map<Text, Map<Text, PooledGrade>> {
+  claim @are_players_grades(result, estimates)
+
+  var found = Map<Text, Map<Text, PooledGrade>>()
+  players = @players.by_id.ids()
+  for at, player in players {
+    invariant every name: Text {
+      found.has(name) == (@players.find(name) is some(key) and players[..at].has(key))
+    }
+
+    invariant every name, grades in found {
+      @players.find(name) is some(key) and @are_grades_of(grades, key, estimates)
+    }
+
+    proof name_finds(@players, player)
+    found[@players.name_of(player)] = @pooled_grades(player, estimates)
+  }
+
+  found
+}
+
 fn Pool.pooled_grades(
   self,
   player: Id<Player>,
   estimates: Map<Text, ScoutEstimate>,
 ) -> Map<Text, PooledGrade> {
+  claim @are_grades_of(result, player, estimates)
+
   var fields = Map<Text, FieldTally>()
-  for report in @subjects.members_of(player) {
+  reports = @subjects.members_of(player)
+  for at, report in reports {
+    invariant every field: Text {
+      sums_in(fields, field) == @sums_for(field, reports[..at], estimates)
+    }
+
     scout = @authors.owner_of(report) else never
     leniency = estimates[@scouts.name_of(scout)].leniency
-    for rating in @reports.at(report).ratings {
-      edit field = fields.get_or_insert(rating.field, FieldTally {})
-      field.grades.add(rating.grade)
-      field.leniencies.add(leniency)
-    }
+    tally_report(edit fields, @reports.at(report).ratings, leniency)
   }
 
   var grades = Map<Text, PooledGrade>()
-  for name, field in fields { grades[name] = field.pooled() }
+  for name, field in fields {
+    invariant every other: Text {
+      grades.has(other) == (fields.has(other) and not _rest.has(other))
+    }
+
+    invariant every other, grade in grades { is_pooled_from(grade, sums_in(fields, other)) }
+
+    grades[name] = field.pooled()
+  }
+
   grades
 }
 
+fn tally_report(edit fields: Map<Text, FieldTally>, ratings: [Rating], leniency: Offset) {
+  claim every field: Text {
+    sums_in(fields, field) == sums_in(old fields, field).with_report(field, ratings, leniency.units)
+  }
+
+  for at, rating in ratings {
+    invariant every field: Text {
+      sums_in(fields, field)
+        == sums_in(old fields, field).with_report(field, ratings[..at], leniency.units)
+    }
+
+    edit tally = fields.get_or_insert(rating.field, FieldTally {})
+    tally.add(rating.grade, leniency)
+  }
+}
+
+spec fn sums_in(fields: Map<Text, FieldTally>, field: Text) -> Sums {
+  if fields.get(field) is some(tally) {
+    tally.sums()
+  } else {
+    Sums { count: 0, grades: 0, leniencies: 0 }
+  }
+}
+
+spec fn Sums.with_report(self, field: Text, ratings: [Rating], leniency: Int) -> Sums {
+  Sums {
+    count: @count + count_in(field, ratings),
+    grades: @grades + total_in(field, ratings),
+    leniencies: @leniencies + count_in(field, ratings) * leniency,
+  }
+}
+
 type FieldTally { grades: Tally = Tally.new(), leniencies: Tally = Tally.new() }
+  claim @grades.count == @leniencies.count
+
+spec fn FieldTally.sums(self) -> Sums {
+  Sums { count: @grades.count, grades: @grades.total, leniencies: @leniencies.total }
+}
+
+fn FieldTally.add(edit self, grade: Grade, leniency: Offset) {
+  @grades.add(grade)
+  @leniencies.add(leniency)
+}
 
 fn FieldTally.pooled(self) -> PooledGrade {
+  claim is_pooled_from(result, @sums())
+
   raw = as_grade(@grades.mean() else panic("a field is tallied once it has a grade"))
   correction = @leniencies.mean() else panic("each grade is tallied with a leniency")
   PooledGrade { reports: @grades.count, raw, correction, corrected: corrected(raw, correction) }

@@ -74,3 +74,72 @@ spec fn is_within_gap(estimate: ScoutEstimate, pool_mean: Grade?) -> Bool {
   raw_mean = estimate.raw_mean else return estimate.leniency == 0
   pool_mean is some(mean) and shrinkage.is_between_zero_and(raw_mean - mean, estimate.leniency)
 }
+
+// Says that every player has the right grades, under the right name, and that there are no others.
+spec fn Pool.are_players_grades(
+  self,
+  players: Map<Text, Map<Text, PooledGrade>>,
+  estimates: Map<Text, ScoutEstimate>,
+) -> Bool {
+  every name: Text {
+    if @players.find(name) is some(player) {
+      players.get(name) is some(grades) and @are_grades_of(grades, player, estimates)
+    } else {
+      not players.has(name)
+    }
+  }
+}
+
+// Says that a player has a grade for each field that a report on that player rates, and no other.
+spec fn Pool.are_grades_of(
+  self,
+  grades: Map<Text, PooledGrade>,
+  player: Id<Player>,
+  estimates: Map<Text, ScoutEstimate>,
+) -> Bool {
+  every field: Text {
+    sums = @sums_for(field, @subjects.members_of(player), estimates)
+    if grades.get(field) is some(grade) { is_pooled_from(grade, sums) } else { sums.count == 0 }
+  }
+}
+
+spec fn is_pooled_from(grade: PooledGrade, sums: Sums) -> Bool {
+  grade.reports == sums.count
+    and is_mean(grade.raw, sums.grades, sums.count)
+    and is_mean(grade.correction, sums.leniencies, sums.count)
+    and grade.corrected.units
+      == max(0, min(scale.units_in_one, grade.raw.units - grade.correction.units))
+}
+
+// How many ratings a field has, with the totals of their grades and of their scouts' leniencies.
+spec data Sums { count: Int, grades: Int, leniencies: Int }
+
+spec fn Pool.sums_for(
+  self,
+  field: Text,
+  reports: [Id<Report>],
+  estimates: Map<Text, ScoutEstimate>,
+) -> Sums {
+  Sums {
+    count: reports.sum(report => count_in(field, @ratings_at(report))),
+    grades: reports.sum(report => total_in(field, @ratings_at(report))),
+    leniencies: reports.sum(
+      report => count_in(field, @ratings_at(report)) * @leniency_behind(report, estimates)
+    ),
+  }
+}
+
+spec fn count_in(field: Text, ratings: [Rating]) -> Int {
+  ratings.count(rating => rating.field == field)
+}
+
+spec fn total_in(field: Text, ratings: [Rating]) -> Int {
+  ratings.sum(rating => if rating.field == field { rating.grade.units } else { 0 })
+}
+
+// The leniency of the scout who filed a report.
+spec fn Pool.leniency_behind(self, report: Id<Report>, estimates: Map<Text, ScoutEstimate>) -> Int {
+  scout = @authors.owner_of(report) else return 0
+  estimate = estimates.get(@scouts.name_of(scout)) else return 0
+  estimate.leniency.units
+}
