@@ -25,3 +25,4 @@
 - A scout's raw mean and the pool's mean are over single grades, so a longer form counts for more in them. A weight goes by the number of reports.
 - Means are rounded to the nearest billionth. A weight and a leniency are rounded toward zero.
 - A comparison only gives an end if it always has to hold. So `1 <= it <= 5 or it == 9` isn't a range, and the field is refused unless it has another.
+- A type that picks out some of a form's reports, such as `ProForm where it.pace >= 50`, is graded as that form. A record's `claim` isn't a range either.

@@ -1,6 +1,6 @@
 // The lowest mark that a field allows is a 0 and the highest is a 1, however its range is written.
 import calibrator { BadField, Form, Grade, Pool, fields_of }
-import ./samples { Scouting, file }
+import ./samples { Private, Scouting, file }
 
 data One<T> { pace: T }
 
@@ -151,4 +151,39 @@ Related is Form { skip age }
 test "a condition between fields, or on a skipped one, changes no range" {
   expect grades(Related { floor: 20, ceiling: 80, age: 19 }) == [0, 1]
   expect grades(Related { floor: 80, ceiling: 80, age: 19 }) == [1, 1]
+}
+
+test "a type that's private to the form's module is asked for its marks too" {
+  expect grades(Private { pace: 21, passing: 79 }) == [0, 1]
+}
+
+// Each kind of whole number has its own lines in form.stet.
+data Wholes {
+  a: i8 where -128 <= it <= 127,
+  b: i16 where -9 < it < 9,
+  c: i32 where -9 < it < 9,
+  d: i128 where -9 < it < 9,
+  e: u16 where 0 < it < 18,
+  f: u32 where 0 < it < 18,
+  g: u64 where 0 < it < 18,
+  h: Size where 0 < it < 18,
+  i: SafeInt where -9 < it < 9,
+  j: Ascii where 0 < it < 18,
+}
+
+test "every kind of whole number is graded" {
+  expect grades(Wholes { a: -128, b: -8, c: -8, d: -8, e: 1, f: 1, g: 1, h: 1, i: -8, j: 1 })
+    == [0; 10]
+  expect grades(Wholes { a: 127, b: 8, c: 8, d: 8, e: 17, f: 17, g: 17, h: 17, i: 8, j: 17 })
+    == [1; 10]
+  expect grades(Wholes { a: -77, b: -4, c: -4, d: -4, e: 5, f: 5, g: 5, h: 5, i: -4, j: 5 })
+    == [0.2, 0.25, 0.25, 0.25, 0.25, 0.25, 0.25, 0.25, 0.25, 0.25]
+}
+
+data Plain { pace: Scouting }
+type Strong = Plain where it.pace >= 50
+
+test "a type that picks out some of a form's reports is graded as that form" {
+  strong: Strong = Plain { pace: 50 }
+  expect grades(strong) == [0.5]
 }

@@ -1,4 +1,4 @@
-import calibrator { BadField, Pool, Rating }
+import calibrator { BadField, BadReport, Pool, Rating }
 import ./samples { College, Pro, Youth, file }
 
 test "a report is linked to its scout and its player" {
@@ -134,4 +134,16 @@ test "copies of a pool share the ids from before they parted, and not later ones
 
   expect theirs.add_report(ann, kai, Youth { pace: 20 }) succeeds
   expect ours.add_report(cy, kai, Youth { pace: 20 }) fails :unknown_scout
+}
+
+test "ids can be printed, and a refusal says what's wrong" {
+  var pool = Pool.new()
+  first = file(edit pool, "Ann", "Kai", Youth { pace: 10 })
+  second = file(edit pool, "Bo", "Lou", Youth { pace: 10 })
+  expect "{first}" != "{second}"
+  expect "{pool.find_or_add_scout("Ann")}" != "{pool.find_or_add_scout("Bo")}"
+  expect "{pool.find_or_add_player("Kai")}" != "{pool.find_or_add_player("Lou")}"
+  expect "{BadReport.unknown_scout}" == "the report's scout isn't in the pool"
+  expect "{BadReport.unknown_player}" == "the report's player isn't in the pool"
+  expect "{BadReport.blank}" == "the report rates nothing"
 }

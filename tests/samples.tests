@@ -14,3 +14,9 @@ pub fn file(edit pool: Pool, scout: Str, player: Str, form: any calibrator.Form)
   player_id = pool.find_or_add_player(player)
   pool.add_report(scout_id, player_id, form)
 }
+
+fn is_odd(mark: Int) -> Bool { mark % 2 != 0 }
+type Odd = Scouting where is_odd(it)
+
+// Other modules can't name its fields' types, but their conditions still have to count there.
+pub data Private { pace: Odd, passing: Scouting where is_odd(it) }
