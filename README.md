@@ -69,13 +69,24 @@ Results are Decimals with nine places, which `F64(x)` converts. A pooled grade a
 An optimized build loads and calibrates 500,000 reports of four fields in about 2 seconds and 170 MB. A development build is slow beyond about 50,000.
 
 ## What's proved
-- On any range, the low end maps to 0 and the high end to 1, and a better mark never gets a worse grade. Finding a field's range, and reading its mark as a float, are only tested.
-- In every calibration, each scout's leniency lies between zero and the gap between the raw mean and the pool's mean that it reports. That those means are of the right grades is only tested.
-- Given the two means and the number of reports, a weight and a leniency follow the formulas above to within a billionth, and fewer reports never bring a larger one.
-- Every report in a pool has exactly one scout and one player, and both are in the pool.
-- A report is linked to the scout and the player that it was filed with. A refused report leaves the pool as it was.
-- Removing a report, a scout or a player removes just the reports that it should, and leaves the others as they were.
+Grades:
+- On any scale, the low end maps to 0 and the high end to 1, and a better mark never gets a worse grade.
+- A filed report has one rating for each mark that was given, under its own field's name and on its own field's scale. These proofs start from the fields and the marks that were found. Finding a field's range and its lowest and highest marks, refusing a field by name, and reading a mark as a float are only tested. So are the exact grades of marks between the ends.
 
-The proofs that take a form are checked for a sample form, and not for each of yours.
+The pool:
+- Every report has exactly one scout and one player, and both are in the pool.
+- A report is accepted just when its form is usable, it has a mark, and its scout and its player are in the pool. It's linked to those two, and everything else stays as it was. A refused report changes nothing.
+- Adding a scout or a player leaves the others, and every report, as they were.
+- Removing a report, a scout or a player removes just that, with a scout's or a player's reports, and leaves all other scouts, players and reports as they were.
+- A scout's or a player's id never finds someone of another name, whichever pool made it. A report's id is matched by a 64-bit hash of what the report says. That this tells two reports apart is only tested, and it wouldn't stop someone who set out to forge a match.
 
-The rest is only tested: refusing a field by name, the grades of marks between the ends, and the pooled grades. Those are compared with a plain model as reports come and go, and test/large.stet checks that known biases are recovered from a generated season.
+A calibration:
+- It lists every scout and every player by name, and nobody else.
+- The pool's mean is that of all the grades in the pool. A scout's count and raw mean are those of the reports that the scout filed.
+- A weight and a leniency follow the formulas above, and both are 0 for a scout with no reports. A leniency lies between zero and the gap between the scout's raw mean and the pool's mean. With the same two means, fewer reports never bring a larger leniency or weight.
+- A player has a grade for just the fields that the reports on that player rate. Its count, its raw mean and its correction come from just those ratings and their scouts' leniencies. `corrected` is `raw - correction`, kept within 0 to 1.
+- Means are right to the nearest billionth, and weights and leniencies to within one. Which way they round is only tested.
+
+The proofs that take a form are checked for a sample form, and not for each of yours. All of them are about calls that return. That a mark lies within the range that was found for it is checked on every call, and that no call panics is only tested.
+
+The tests also compare whole calibrations with a plain model as reports come and go, and check that the order of the reports changes nothing. test/large.stet checks that known biases are recovered from a generated season.
