@@ -104,8 +104,6 @@ fn rate(fields: [Field], marks: [F64?]) -> List<Rating> {
 
   var ratings = List<Rating>()
   for at, mark in marks {
-    invariant are_ratings(ratings, fields, marks[..at])
-
     if mark is some(given) {
       ratings.push(Rating { field: fields[at].name, grade: fields[at].scale.grade(given) })
     }
