@@ -51,7 +51,7 @@ To have a bad form stop the build, write `const youth_fields = calibrator.fields
 | On a `Pool` | What it does |
 |-|-|
 | `find_or_add_scout(name)`, `find_or_add_player(name)` | Returns the id for a name, adding it if it's new. `find_scout` and `find_player` only look. |
-| `add_report(scout, player, form)` | Files a report and returns its id. It fails with `BadField` for a bad form, and with `BadReport` if the scout or the player is gone, or every field is blank. |
+| `add_report(scout, player, form)` | Files a report and returns its id. It fails with `BadField` for a bad form, and with `BadReport` if the scout or the player isn't in the pool, or every field is blank. |
 | `remove_report(id)`, `remove_scout(id)`, `remove_player(id)` | Removes one. A scout's or a player's reports go too. |
 | `scout_of`, `player_of`, `ratings_of`, `has_report`, `reports_by`, `reports_on`, `scout_name`, `player_name` | Follows the links. |
 | `calibrate(prior_reports: 5)` | Returns `pool_mean`, `scouts` and `players`, for the reports that are in the pool now. |
@@ -85,7 +85,7 @@ A calibration:
 - The pool's mean is that of all the grades in the pool. A scout's count and raw mean are those of the reports that the scout filed.
 - A weight and a leniency follow the formulas above, and both are 0 for a scout with no reports. A leniency lies between zero and the gap between the scout's raw mean and the pool's mean. With the same two means, fewer reports never bring a larger leniency or weight.
 - A player has a grade for just the fields that the reports on that player rate. Its count, its raw mean and its correction come from just those ratings and their scouts' leniencies. `corrected` is `raw - correction`, kept within 0 to 1.
-- Means are right to the nearest billionth, and weights and leniencies to within one. Which way they round is only tested.
+- Means are right to the nearest billionth. Weights and leniencies are rounded toward zero.
 
 The proofs that take a form are checked for a sample form, and not for each of yours. All of them are about calls that return. That a mark lies within the range that was found for it is checked on every call, and that no call panics is only tested.
 

@@ -60,13 +60,16 @@ spec fn Pool.is_estimate_of(
     and is_shrunk(estimate, pool_mean, prior_reports)
 }
 
+// Division rounds toward zero, as a weight and a leniency do.
 spec fn is_shrunk(estimate: ScoutEstimate, pool_mean: Grade?, prior_reports: Int) -> Bool {
   filed = estimate.reports
   raw_mean =
     estimate.raw_mean else return filed == 0 and estimate.weight == 0 and estimate.leniency == 0
   pool_mean is some(mean)
-    and shrinkage.is_share_of(1, estimate.weight, filed, filed + prior_reports)
-    and shrinkage.is_share_of(raw_mean - mean, estimate.leniency, filed, filed + prior_reports)
+    and filed > 0
+    and prior_reports >= 0
+    and estimate.weight.units == scale.units_in_one * filed / (filed + prior_reports)
+    and estimate.leniency.units == (raw_mean - mean).units * filed / (filed + prior_reports)
 }
 
 // Says that a scout's correction lies between zero and the gap from the pool's mean.

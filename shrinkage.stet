@@ -57,12 +57,7 @@ pub spec fn is_between_zero_and(gap: Fraction, correction: Fraction) -> Bool {
 }
 
 // Says that `share` is within a billionth of `whole * numerator / denominator`.
-pub spec fn is_share_of(
-  whole: Fraction,
-  share: Fraction,
-  numerator: Int,
-  denominator: Int,
-) -> Bool {
+spec fn is_share_of(whole: Fraction, share: Fraction, numerator: Int, denominator: Int) -> Bool {
   -denominator < share.units * denominator - whole.units * numerator < denominator
 }
 
