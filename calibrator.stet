@@ -178,6 +178,7 @@ pub fn Pool.remove_report(edit self, report: ReportId) -> Bool {
 
 // Removes a scout and all of that scout's reports, and returns false if the scout wasn't there.
 pub fn Pool.remove_scout(edit self, scout: ScoutId) -> Bool {
+  claim terminates
   claim result == (old self).has_scout(scout)
   claim not @has_scout(scout)
   claim every name: Text {
@@ -213,6 +214,7 @@ pub fn Pool.remove_scout(edit self, scout: ScoutId) -> Bool {
 // Removes a player and all the reports on that player, and returns false if the player wasn't
 // there.
 pub fn Pool.remove_player(edit self, player: PlayerId) -> Bool {
+  claim terminates
   claim result == (old self).has_player(player)
   claim not @has_player(player)
   claim every name: Text {

@@ -109,11 +109,12 @@ fn is_number(word: Str) -> Bool {
 
 // Returns the conditions that all have to hold for this one to. `and` only says so where it's the
 // outermost operator, and so not beside an `or`, or in an `if` or a `match`.
-// allow(deep-input): it only goes as deep as a condition in the program's own source
 fn split_at_and(words: [Text]) -> List<[Text]> {
   claim terminates
 
   outer = outer_positions(words)
+
+  // allow(deep-input): it only goes as deep as a condition in the program's own source
   if outer.size == 2 and words[0] == "(" { return split_at_and(words[1..words.size - 1]) }
   if outer.any(at => words[at] is "or" | "\{") { return [words] }
 
