@@ -63,3 +63,12 @@ test pace_limits_in {
   "is_near(-pace, 3)"                          => "refused"
   "pace.abs() > 3"                             => "refused"
 }
+
+// These are in strings because the formatter would put the spaces back.
+test "a condition means the same without its spaces" {
+  expect pace_limits_in("pace%2 == 0") == "by 2"
+  expect pace_limits_in("pace >= 30 and pace<=70") == "from 30, to 70"
+  expect pace_limits_in("is_near(pace,3)") == "refused"
+  expect pace_limits_in("pace <= vision+10") == ""
+  expect limits_in("20<=it<=80 and it%5==0") == "from 20, to 80, by 5"
+}

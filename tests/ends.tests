@@ -135,6 +135,12 @@ test "a record's ranges and steps count as a field's own do" {
     == [1, 1, 1, 1, 1]
 }
 
+data Members { pace: Scouting } where @pace >= 30 and @pace % 5 == 0
+
+test "a record's condition can write a field with an @" {
+  expect grades(Members { pace: 30 }) == [0]
+}
+
 data OddOnRecord { pace: Scouting, vision: Scouting } where is_odd(vision)
 data BlankOrHigh { pace: Scouting? } where if pace is some(mark) { mark >= 30 }
 
