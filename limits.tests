@@ -72,3 +72,85 @@ test "a condition means the same without its spaces" {
   expect pace_limits_in("pace <= vision+10") == ""
   expect limits_in("20<=it<=80 and it%5==0") == "from 20, to 80, by 5"
 }
+
+type Digit = Int where -9 <= it <= 9
+type Step = Int where 1 <= it <= 4
+
+// In these, a `#` stands for a space that Stet lets you leave out, and a `$` for an optional `@`.
+table Relation | source: Str {
+  ordered      | "$pace#<=#$vision"
+  near         | "$pace#-#$vision#<=#5"
+  ahead        | "$pace#<=#$vision#+#10"
+  called       | "is_near($pace,#$vision)"
+  generic      | "rank<Int>($pace) <= $vision"
+  either       | "($vision#==#0 or $pace#%#2#==#0)"
+  unrelated    | "is_near(pace:#$vision,#limits.pace,#:pace,#\"pace\",#``pace`(``)"
+}
+
+table Unreadable | source: Str {
+  called         | "is_near($pace,#3)"
+  labeled        | "is_near(vision:#$pace,#:vision)"
+  shifted        | "$pace#-#1#<=#5"
+  scaled         | "2#*#$pace#<=#5"
+  excluded       | "$pace#!=#0"
+  counted        | "(every at in 0..$pace \{ at < 3 })"
+  printed        | "\"\{$pace}\"#!=#\"1\""
+}
+
+type Condition =
+  | from(Digit)
+  | to(Digit)
+  | between(Digit, Digit)
+  | multiple_of(Step)
+  | relation(Relation)
+  | unreadable(Unreadable)
+
+data Spelled { condition: Condition, is_tight: Bool, has_at: Bool }
+
+fn Spelled.source(self) -> Text {
+  source = match @condition {
+    :from(low) => "$pace >= {low}"
+    :to(high) => "$pace#<=#{high}"
+    :between(low, high) => "{low}#<=#$pace#<=#{high}"
+    :multiple_of(step) => "$pace#%#{step}#==#0"
+    :relation(relation) => relation.source
+    :unreadable(unreadable) => unreadable.source
+  }
+
+  source.replace("#", if @is_tight { "" } else { " " }).replace("$", if @has_at { "@" } else { "" })
+}
+
+fn Condition.allows(self, mark: Int) -> Bool {
+  match self {
+    :from(low) => mark >= low
+    :to(high) => mark <= high
+    :between(low, high) => low <= mark <= high
+    :multiple_of(step) => mark % step == 0
+    :relation(_) => true
+    :unreadable(_) => panic("its field is refused")
+  }
+}
+
+fn Limit.allows(self, mark: Int) -> Bool {
+  match self {
+    :low(end) => if end.is_open { whole(end.words) < mark } else { whole(end.words) <= mark }
+    :high(end) => if end.is_open { mark < whole(end.words) } else { mark <= whole(end.words) }
+    :multiple_of(step) => mark % whole(step) == 0
+    :unread | :unread_part => panic("a record's limits are all read")
+  }
+}
+
+fn whole(words: Str) -> Int { words.to_int() else panic("{words} is a whole number") }
+
+type Conditions = List<Spelled> where 1 <= it.size <= 3
+
+test "a field's limits allow just what its record does, or it's refused" (all: Conditions) {
+  rule = Rule { message: none, source: all.map(one => one.source()).join(" and "), range: none }
+  found = of_field("pace", ["pace", "vision"], [rule])
+  expect (found is none) == all.any(one => one.condition is :unreadable(_))
+
+  limits = found else return
+  for mark in -12..=12 {
+    expect limits.all(limit => limit.allows(mark)) == all.all(one => one.condition.allows(mark))
+  }
+}
