@@ -2,6 +2,7 @@
 // that's only a range, and just the source of any other, so those are read here.
 
 import type_parts { Range, Rule }
+import ./words { words_in }
 
 pub type Limit =
   | low(End)
@@ -47,7 +48,7 @@ pub fn of_field(field: Str, all_fields: [Str], rules: [Rule]) -> List<Limit>? {
 
     words = words_in(rule.source)
     for condition in split_at_and(words) {
-      if all_fields.all(name => mentions(condition, name) == (name == field)) {
+      if all_fields.all(name => condition.has(name) == (name == field)) {
         limits.extend(try read(condition, field))
       }
     }
@@ -55,12 +56,6 @@ pub fn of_field(field: Str, all_fields: [Str], rules: [Rule]) -> List<Limit>? {
 
   limits
 }
-
-fn mentions(condition: [Text], name: Str) -> Bool {
-  condition.any(word => word.trim_chars(around_a_name).cut('.').0 == name)
-}
-
-const around_a_name = ascii_set("-~,?")
 
 fn ends_of(range: Range) -> List<Limit> {
   var limits = List<Limit>()
@@ -132,27 +127,4 @@ fn outer_positions(words: [Text]) -> List<Size> {
   }
 
   positions
-}
-
-// Stet asks for spaces around an operator, so only brackets need to be set apart. What's in quotes
-// is left out.
-fn words_in(source: Str) -> List<Text> {
-  var spaced = "", quote: Char? = none, is_escaped = false
-  for char in source.chars {
-    if is_escaped {
-      is_escaped = false
-    } else if quote is some(opening) {
-      is_escaped = char == '\\' and opening != '`'
-      if char == opening { quote = none }
-    } else if char is '"' | '\'' | '`' {
-      quote = char
-      spaced.add("\"\"")
-    } else if char is '(' | ')' | '[' | ']' | '{' | '}' {
-      spaced.add(" {char} ")
-    } else {
-      spaced.push_char(char)
-    }
-  }
-
-  spaced.words().map(word => Text(word))
 }
