@@ -1,12 +1,19 @@
 // The compiler gives an end as it prints, which doesn't say whether a constant is an F32 or an F64.
-import calibrator { BadField, Pool }
+import calibrator { BadField, Form, Grade, Pool, fields_of }
+import ./samples { file }
 
 data One<T> { pace: T }
 
-// As an F32, 1.1 is rounded up.
+// As an F32, 0.7 is rounded down and 1.1 is rounded up.
+const narrow_down: F32 = 0.7
 const narrow_up: F32 = 1.1
+const wide_down: F64 = 0.7
+const wide_up: F64 = 1.1
+const untyped_down = 0.7
+const untyped_up = 1.1
 
 type Wide = F64 where 0.0 <= it <= 2.0
+type Narrow = F32 where 0.0 <= it <= 2.0
 type WideTo = Wide where it <= narrow_up
 
 test "an end of the other float type is refused, and doesn't panic at the top mark" {
@@ -17,4 +24,87 @@ test "an end of the other float type is refused, and doesn't panic at the top ma
     field: "pace",
     ..,
   }
+}
+
+// Returns every float that could be a field's lowest or highest mark here, in order.
+fn marks_near_ends() -> List<F64> {
+  var marks: List<F64> = [0.0, 2.0]
+  for end in [0.7, 1.1] {
+    for step in 0..3 {
+      marks.push(F64.from_bits(end.bits() + u64(step) - 1))
+      marks.push(F64.from_bits(F64(F32(end)).bits() + u64(step) - 1))
+      marks.push(F32.from_bits(F32(end).bits() + u32(step) - 1))
+    }
+  }
+
+  marks.sorted_by(mark => mark)
+}
+
+fn expect_spread_over<F: Form>(form_with: fn(F64) -> F?) {
+  var pool = Pool.new(), found = List<Grade>()
+  for mark in marks_near_ends() {
+    form = form_with(mark) else continue
+    report = file(edit pool, "Ann", "Kai", form)
+    found.push((pool.ratings_of(report) else panic("it was filed"))[0].grade)
+  }
+
+  expect found.first() == 0 and found.last() == 1 and found.is_sorted()
+}
+
+fn expect_spread_or_refused<F: Form>(form_with: fn(F64) -> F?) {
+  _ = fields_of<F>() catch refusal {
+    expect refusal.field == "pace"
+    return
+  }
+
+  expect_spread_over(form_with)
+}
+
+type WideFrom = Wide where narrow_down <= it
+type WideAbove = Wide where narrow_down < it
+type WideBelow = Wide where it < narrow_up
+type WideInside = Wide where it <= narrow_down
+type NarrowAbove = Narrow where wide_up < it
+type NarrowBelow = Narrow where it < wide_down
+
+data WideOnRecord { pace: Wide } where narrow_down <= pace
+data NarrowOnRecord { pace: Narrow } where pace <= wide_up
+
+test "under a constant of the other width, the end marks are a 0 and a 1, or the field is refused" {
+  expect_spread_or_refused(mark => One<WideTo> { pace: try WideTo.of(mark) })
+  expect_spread_or_refused(mark => One<WideTo?> { pace: try WideTo.of(mark) })
+  expect_spread_or_refused(mark => One<WideFrom> { pace: try WideFrom.of(mark) })
+  expect_spread_or_refused(mark => One<WideAbove> { pace: try WideAbove.of(mark) })
+  expect_spread_or_refused(mark => One<WideBelow> { pace: try WideBelow.of(mark) })
+  expect_spread_or_refused(mark => One<WideInside> { pace: try WideInside.of(mark) })
+  expect_spread_or_refused(mark => One<NarrowAbove> { pace: try NarrowAbove.of(F32(mark)) })
+  expect_spread_or_refused(mark => One<NarrowBelow> { pace: try NarrowBelow.of(F32(mark)) })
+  expect_spread_or_refused(mark => {
+    if narrow_down <= mark { some(WideOnRecord { pace: mark }) } else { none }
+  })
+
+  expect_spread_or_refused(mark => {
+    if F32(mark) <= wide_up { some(NarrowOnRecord { pace: F32(mark) }) } else { none }
+  })
+}
+
+type WideOwn = F64 where wide_down <= it < untyped_up
+type NarrowOwn = F32 where untyped_down < it <= narrow_up
+type NarrowWithin = F32 where wide_down <= it <= wide_up
+type Tenths = Decimal(1)
+
+const exact = 2.0
+const top_tenths: Tenths = 1.1
+
+data Exact { pace: F64 } where 0.7 <= pace <= exact
+data InTenths { pace: Tenths } where -0.7 <= pace <= top_tenths
+data Negative { pace: F32 } where -1.10 <= pace <= -0.7
+
+test "an end whose value is certain is accepted" {
+  expect_spread_over(mark => One<WideOwn> { pace: try WideOwn.of(mark) })
+  expect_spread_over(mark => One<NarrowOwn> { pace: try NarrowOwn.of(F32(mark)) })
+  expect_spread_over(mark => One<NarrowWithin> { pace: try NarrowWithin.of(F32(mark)) })
+  expect_spread_over(mark => if 0.7 <= mark { some(Exact { pace: mark }) } else { none })
+  expect fields_of<InTenths>() succeeds
+  expect fields_of<Negative>() succeeds
 }
