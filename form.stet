@@ -32,6 +32,7 @@ pub table Fault  | explanation: Str {
   record_rule    | "has a condition on its record that can't be read; put it on the field or its type"
   unusable_range | "has a range whose width is zero, or can't be measured"
   no_end_mark    | "allows no mark at or near an end of its range; write ends that it allows"
+  mixed_floats   | "has an end that's a constant of another float type; leave the constant's type out"
   no_name        | "has no name to be pooled by"
   repeated_name  | "is pooled by the same name as an earlier field"
 }
@@ -132,8 +133,32 @@ fn Declaration.scale(self) -> Scale fails BadField {
 fn finding_for<T: Mark>(from_record: List<Limit>?) -> Finding {
   if not T.is_number() { return :refused(:not_a_number) }
 
-  found = T.limits() + (from_record else return :refused(:record_rule))
-  :usable(scale_of<T>(found) catch fault { return :refused(fault) })
+  on_record = from_record else return :refused(:record_rule)
+  if T.is_float() {
+    check_float_ends<T>(on_record) catch fault { return :refused(fault) }
+  }
+
+  :usable(scale_of<T>(T.limits() + on_record) catch fault { return :refused(fault) })
+}
+
+// An end is read as a float of the field's own type. If it's really of the other type, the field
+// may allow marks just beyond what was read. A type can be asked if it does, but a record can't.
+fn check_float_ends<T: Mark>(on_record: [Limit]) fails Fault {
+  if on_record.any(limit => limit is :low(end) | :high(end) and end.depends_on_width()) {
+    fail Fault.record_rule
+  }
+
+  for limit in T.limits() {
+    (end, inward) = match limit {
+      :low(low) => (low, 1)
+      :high(high) => (high, -1)
+      else => continue
+    }
+
+    if end.depends_on_width() and T.at_rank(bound_at<T>(end, inward).rank - inward) is not none {
+      fail Fault.mixed_floats
+    }
+  }
 }
 
 // Returns the scale on which a field's lowest mark is a 0 and its highest is a 1. There can be
@@ -225,6 +250,7 @@ every record of Mark is Form {
 // by its field's name.
 trait Mark reads, builds {
   is_number() -> Bool uses nothing { true }
+  is_float() -> Bool uses nothing { false }
   limits() -> List<Limit> uses nothing { [] }
 
   // Reads an end of a range. This has to round as `mark` does, or a mark at that end would miss it.
@@ -290,6 +316,7 @@ u64 is Mark {
 }
 
 F64 is Mark {
+  fn is_float() -> Bool { true }
   fn rank_of(words: Str) -> i128? { i128((try words.to_float()).ordered_bits()) }
 
   fn is_multiple(rank: i128, step: i128) -> Bool {
@@ -317,6 +344,7 @@ Ascii is Mark {
 }
 
 F32 is Mark {
+  fn is_float() -> Bool { true }
   fn read_end(words: Str) -> F64? { F64(try words.to_f32()) }
   fn rank_of(words: Str) -> i128? { i128((try words.to_f32()).ordered_bits()) }
 
@@ -330,6 +358,7 @@ F32 is Mark {
 
 Optional<T: Mark> is Mark {
   fn is_number() -> Bool { T.is_number() }
+  fn is_float() -> Bool { T.is_float() }
   fn limits() -> List<Limit> { T.limits() }
   fn read_end(words: Str) -> F64? { T.read_end(words) }
   fn rank_of(words: Str) -> i128? { T.rank_of(words) }
@@ -349,6 +378,11 @@ every Decimal is Mark {
 every wrapper of Mark is Mark {
   fn is_number() -> Bool {
     for _<T> in Self { return T.is_number() }
+    never
+  }
+
+  fn is_float() -> Bool {
+    for _<T> in Self { return T.is_float() }
     never
   }
 

@@ -12,19 +12,25 @@ pub type Limit =
   | unread
   | unread_part
 
-// `words` is a number, as it's written.
-pub data End { words: Text, is_open: Bool }
+// `words` is a number. A literal that's compared with the value has the value's type, while any
+// other end, such as a constant, may have a type of its own.
+pub data End { words: Text, is_open: Bool, is_literal: Bool }
+
+// Returns true if this end could be an F32 or an F64, and would be a different number as each.
+pub fn End.depends_on_width(self) -> Bool {
+  not @is_literal and @words.to_f32().map(narrow => F64(narrow)) != @words.to_float()
+}
 
 // Returns the limits that a type's own rules put on it.
 pub fn of_type(rules: [Rule]) -> List<Limit> {
   var limits = List<Limit>()
   for rule in rules {
+    words = words_in(rule.source)
     if rule.range is some(range) {
-      limits.extend(ends_of(range))
+      limits.extend(ends_of(range, words))
       continue
     }
 
-    words = words_in(rule.source)
     conditions = split_at_and(words)
     for condition in conditions {
       limits.extend(read(condition, "it")
@@ -41,12 +47,12 @@ pub fn of_type(rules: [Rule]) -> List<Limit> {
 pub fn of_field(field: Str, all_fields: [Str], rules: [Rule]) -> List<Limit>? {
   var limits = List<Limit>()
   for rule in rules {
+    words = words_in(rule.source)
     if rule.range is some(range) {
-      if range.part == field { limits.extend(ends_of(range)) }
+      if range.part == field { limits.extend(ends_of(range, words)) }
       continue
     }
 
-    words = words_in(rule.source)
     for condition in split_at_and(words) {
       if all_fields.all(name => condition.has(name) == (name == field)) {
         limits.extend(try read(condition, field))
@@ -57,19 +63,21 @@ pub fn of_field(field: Str, all_fields: [Str], rules: [Rule]) -> List<Limit>? {
   limits
 }
 
-fn ends_of(range: Range) -> List<Limit> {
+fn ends_of(range: Range, condition: [Text]) -> List<Limit> {
   var limits = List<Limit>()
   if range.unit != :number { return limits }
-  if range.low is some(end) {
-    limits.push(:low(End { words: end.words, is_open: end.is_open }))
-  }
-
-  if range.high is some(end) {
-    limits.push(:high(End { words: end.words, is_open: end.is_open }))
-  }
-
+  if range.low is some(end) { limits.push(:low(end_in(condition, end))) }
+  if range.high is some(end) { limits.push(:high(end_in(condition, end))) }
   limits
 }
+
+// The compiler doesn't say whether an end is a literal, so its digits are looked for.
+fn end_in(condition: [Text], end: type_parts.End) -> End {
+  is_literal = condition.any(word => digits_of(word) == digits_of(end.words))
+  End { words: end.words, is_open: end.is_open, is_literal }
+}
+
+fn digits_of(number: Str) -> Text { number.trim_prefix("-").replace("_", "") }
 
 // Reads a condition that compares `name` with plain numbers, or makes it a multiple of one.
 fn read(condition: [Text], name: Str) -> List<Limit>? {
@@ -92,8 +100,14 @@ fn compared(left: Str, sign: Str, right: Str, name: Str) -> Limit? {
   }
 
   is_open = not sign.ends_with("=")
-  if larger == name and is_number(smaller) { return :low(End { words: smaller, is_open }) }
-  if smaller == name and is_number(larger) { return :high(End { words: larger, is_open }) }
+  if larger == name and is_number(smaller) {
+    return :low(End { words: smaller, is_open, is_literal: true })
+  }
+
+  if smaller == name and is_number(larger) {
+    return :high(End { words: larger, is_open, is_literal: true })
+  }
+
   none
 }
 

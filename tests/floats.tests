@@ -21,8 +21,9 @@ test "an end of the other float type is refused, and doesn't panic at the top ma
   ann = pool.find_or_add_scout("Ann")
   kai = pool.find_or_add_player("Kai")
   expect pool.add_report(ann, kai, One<WideTo> { pace: narrow_up }) fails BadField {
+    form: "One",
     field: "pace",
-    ..,
+    fault: :mixed_floats,
   }
 }
 
@@ -86,6 +87,12 @@ test "under a constant of the other width, the end marks are a 0 and a 1, or the
   expect_spread_or_refused(mark => {
     if F32(mark) <= wide_up { some(NarrowOnRecord { pace: F32(mark) }) } else { none }
   })
+}
+
+data Uncertain { pace: F64 } where 0.0 <= pace <= untyped_up
+
+test "a record can't be asked which float its constant is, so its field is refused" {
+  expect fields_of<Uncertain>() fails BadField { field: "pace", fault: :record_rule, .. }
 }
 
 type WideOwn = F64 where wide_down <= it < untyped_up
