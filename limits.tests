@@ -154,3 +154,55 @@ test "a field's limits allow just what its record does, or it's refused" (all: C
     expect limits.all(limit => limit.allows(mark)) == all.all(one => one.condition.allows(mark))
   }
 }
+
+table Middle | terms: Str {
+  first      | "pace,vision"
+  last       | "vision,pace"
+  inside     | "vision,pace,passing"
+  far        | "vision,passing,pace"
+  offset     | "pace,vision - passing"
+}
+
+data Side { number: Digit, is_open: Bool, is_constant: Bool }
+data Chain { low: Side?, middle: Middle, is_strict: Bool, high: Side?, is_descending: Bool }
+
+fn Side.term(self) -> Text {
+  if @is_constant { "limit" } else { "{@number}" }
+}
+
+fn Chain.sign(self, is_open: Bool) -> Text {
+  "{if @is_descending { ">" } else { "<" }}{if is_open { "" } else { "=" }}"
+}
+
+fn Chain.source(self) -> Text {
+  var parts = List<Text>()
+  if @low is some(low) { parts += [low.term(), @sign(low.is_open)] }
+  for at, term in @middle.terms.split(',').list() {
+    if at > 0 { parts.push(@sign(@is_strict)) }
+    parts.push(term)
+  }
+
+  if @high is some(high) { parts += [@sign(high.is_open), high.term()] }
+  if @is_descending { parts.reverse() }
+  parts.join(" ")
+}
+
+fn Chain.encloses(self, mark: Int) -> Bool {
+  if @low is some(low) and (mark < low.number or mark == low.number and low.is_open) {
+    return false
+  }
+
+  high = @high else return true
+  mark < high.number or mark == high.number and not high.is_open
+}
+
+test "a field in a chain has the range that's around it, or it's refused" (chain: Chain) {
+  rule = Rule { message: none, source: chain.source(), range: none }
+  found = of_field("pace", ["pace", "vision", "passing"], [rule])
+  expect (found is none) == (chain.low?.is_constant == true or chain.high?.is_constant == true)
+
+  limits = found else return
+  for mark in -12..=12 {
+    expect limits.all(limit => limit.allows(mark)) == chain.encloses(mark)
+  }
+}
