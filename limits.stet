@@ -13,7 +13,7 @@ pub type Limit =
   | unread_part
 
 // `words` is a number. A literal that's compared with the value has the value's type, while any
-// other end, such as a constant, may have a type of its own.
+// other end, such as a constant or a literal further along a chain, may have another.
 pub data End { words: Text, is_open: Bool, is_literal: Bool }
 
 // Returns true if this end could be an F32 or an F64, and would be a different number as each.
@@ -33,7 +33,7 @@ pub fn of_type(rules: [Rule]) -> List<Limit> {
 
     conditions = split_at_and(words)
     for condition in conditions {
-      limits.extend(read(condition, "it")
+      limits.extend(read(condition, "it", is_literal: true)
         else [if conditions.size > 1 { :unread_part } else { :unread }])
     }
   }
@@ -43,7 +43,7 @@ pub fn of_type(rules: [Rule]) -> List<Limit> {
 
 // Returns the limits that a record's rules put on one of its fields, or none if one can't be read.
 // A type can be asked which values it allows, but a record can't, so nothing may be passed over.
-// A condition that names several fields only says which marks go together, and limits none of them.
+// The exception is a condition between several fields, which is taken to limit none of them.
 pub fn of_field(field: Str, all_fields: [Str], rules: [Rule]) -> List<Limit>? {
   var limits = List<Limit>()
   for rule in rules {
@@ -54,13 +54,42 @@ pub fn of_field(field: Str, all_fields: [Str], rules: [Rule]) -> List<Limit>? {
     }
 
     for condition in split_at_and(words) {
-      if all_fields.all(name => condition.has(name) == (name == field)) {
-        limits.extend(try read(condition, field))
+      for link in links_in(condition) {
+        if all_fields.all(name => link.words.has(name) == (name == field)) {
+          limits.extend(try read(link.words, field, link.is_written))
+        }
       }
     }
   }
 
   limits
+}
+
+// A condition that either is written in the source, or follows from what is.
+data Link { words: List<Text>, is_written: Bool }
+
+// Returns a comparison of each term in a chain with each later one, so that both ends of
+// `20 <= floor <= ceiling <= 80` reach both fields. Any other condition is its own only link.
+fn links_in(condition: [Text]) -> List<Link> {
+  outer = outer_positions(condition)
+  signs = outer.filter(at => condition[at] is "<" | "<=" | ">" | ">=" | "==")
+  if signs.is_empty() or outer.any(at => condition[at] is "or" | "not" | "\{") {
+    return [Link { words: copy condition, is_written: true }]
+  }
+
+  var links = List<Link>()
+  for first, after_left in signs {
+    left = condition[(if first == 0 { 0 } else { signs[first - 1] + 1 })..after_left]
+    for last in first..signs.size {
+      right = condition[signs[last] + 1..(signs.get(last + 1) else condition.size)]
+
+      // An end is open or closed by the sign that's next to it.
+      sign = if left is [word] and is_number(word) { after_left } else { signs[last] }
+      links.push(Link { words: left + condition[sign..=sign] + right, is_written: first == last })
+    }
+  }
+
+  links
 }
 
 fn ends_of(range: Range, condition: [Text]) -> List<Limit> {
@@ -80,19 +109,19 @@ fn end_in(condition: [Text], end: type_parts.End) -> End {
 fn digits_of(number: Str) -> Text { number.trim_prefix("-").replace("_", "") }
 
 // Reads a condition that compares `name` with plain numbers, or makes it a multiple of one.
-fn read(condition: [Text], name: Str) -> List<Limit>? {
+fn read(condition: [Text], name: Str, is_literal: Bool) -> List<Limit>? {
   match condition {
     [left, "%", step, "==", "0" | "0.0"] if left == name and is_number(step) => [:multiple_of(step)]
-    [left, sign, right] => [try compared(left, sign, right, name)]
+    [left, sign, right] => [try compared(left, sign, right, name, is_literal)]
     [left, first, middle, second, right] => [
-      try compared(left, first, middle, name),
-      try compared(middle, second, right, name),
+      try compared(left, first, middle, name, is_literal),
+      try compared(middle, second, right, name, is_literal),
     ]
     else => none
   }
 }
 
-fn compared(left: Str, sign: Str, right: Str, name: Str) -> Limit? {
+fn compared(left: Str, sign: Str, right: Str, name: Str, is_literal: Bool) -> Limit? {
   (smaller, larger) = match sign {
     "<" | "<=" => (left, right)
     ">" | ">=" => (right, left)
@@ -101,11 +130,11 @@ fn compared(left: Str, sign: Str, right: Str, name: Str) -> Limit? {
 
   is_open = not sign.ends_with("=")
   if larger == name and is_number(smaller) {
-    return :low(End { words: smaller, is_open, is_literal: true })
+    return :low(End { words: smaller, is_open, is_literal })
   }
 
   if smaller == name and is_number(larger) {
-    return :high(End { words: larger, is_open, is_literal: true })
+    return :high(End { words: larger, is_open, is_literal })
   }
 
   none

@@ -59,6 +59,11 @@ test pace_limits_in {
   "pace <= vision and pace > 2"                => "above 2"
   "is_near(pace, -vision) and 9 < limits.pace" => ""
   `space != "pace"`                            => ""
+  "not 20 <= pace <= vision"                   => ""
+  "vision == 0 or 20 <= pace <= vision"        => ""
+  "0 <= pace - vision <= 10"                   => ""
+  "vision == pace <= 70"                       => "to 70"
+  "vision <= pace + 5 <= 70"                   => "refused"
   "is_odd(pace) and vision <= 70"              => "refused"
   "is_near(-pace, 3)"                          => "refused"
   "pace.abs() > 3"                             => "refused"

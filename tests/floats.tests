@@ -91,8 +91,12 @@ test "under a constant of the other width, the end marks are a 0 and a 1, or the
 
 data Uncertain { pace: F64 } where 0.0 <= pace <= untyped_up
 
-test "a record can't be asked which float its constant is, so its field is refused" {
+// Its 0.7 is an F32, so a ceiling can be just under the F64 0.7.
+data Chained { floor: Narrow, ceiling: Wide } where 0.7 <= floor <= ceiling
+
+test "a record can't be asked which float its end is, so its field is refused" {
   expect fields_of<Uncertain>() fails BadField { field: "pace", fault: :record_rule, .. }
+  expect fields_of<Chained>() fails BadField { field: "ceiling", fault: :record_rule, .. }
 }
 
 type WideOwn = F64 where wide_down <= it < untyped_up
@@ -105,6 +109,7 @@ const top_tenths: Tenths = 1.1
 
 data Exact { pace: F64 } where 0.7 <= pace <= exact
 data InTenths { pace: Tenths } where -0.7 <= pace <= top_tenths
+data ExactChain { floor: F32, ceiling: F64 } where 0.5 <= floor <= ceiling <= 10.0
 data Negative { pace: F32 } where -1.10 <= pace <= -0.7
 
 test "an end whose value is certain is accepted" {
@@ -113,5 +118,6 @@ test "an end whose value is certain is accepted" {
   expect_spread_over(mark => One<NarrowWithin> { pace: try NarrowWithin.of(F32(mark)) })
   expect_spread_over(mark => if 0.7 <= mark { some(Exact { pace: mark }) } else { none })
   expect fields_of<InTenths>() succeeds
+  expect fields_of<ExactChain>() succeeds
   expect fields_of<Negative>() succeeds
 }
