@@ -112,6 +112,7 @@ test "another pool's report finds nothing, if it differs in any way" {
     ("Ann", "Lou", Youth { pace: 10 }),
     ("Kai", "Ann", Youth { pace: 10 }),
     ("An", "nKai", Youth { pace: 10 }),
+    ("\0Ann", "Kai", Youth { pace: 10 }),
     ("Ann", "Kai", Youth { pace: 11 }),
     ("Ann", "Kai", Youth { vision: 10 }),
     ("Ann", "Kai", Youth { pace: 10, vision: 0 }),
