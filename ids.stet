@@ -25,7 +25,7 @@ pub ReportId is Shown {
 
 // A report has no name, so its id holds a hash of all that it says.
 fn fingerprint_of(scout: Str, player: Str, ratings: [Rating]) -> u64 {
-  var hash = hash_text(player, hash_text(scout, 0))
+  var hash = hash_text(player, splitmix.mix(fnv.hash_64(scout)))
   for rating in ratings {
     hash = splitmix.mix(hash_text(rating.field, hash) ^ u64.wrap(rating.grade.units))
   }
