@@ -36,6 +36,8 @@ A form is a `data` record. Each field is an integer, a float or a Decimal, and a
 
 Write both ends of each range, as in `where 0 <= it <= 100`, on the field, its type or the record. Use plain numbers or constants. On a type, another condition can follow a comma, as in `where 20 <= it <= 80, it % 5 == 0`. A field takes only one condition, so there write `where 20 <= it <= 80 and it % 5 == 0`. Beside such an `and`, the ends have to be plain numbers. On the record, a condition about a single field has to be a range or a step, as in `where 20 <= pace <= 80, pace % 5 == 0`.
 
+A range can run through several fields, as in `where 20 <= floor <= ceiling <= 80`. Its ends have to be plain numbers, and each field gets both. **Any other condition on several fields is passed over**, so `where min(pace, passing) >= 30` doesn't make 30 the low end of either.
+
 The lowest mark that a field allows is a 0 and the highest is a 1, so `where 1 <= it <= 10, it % 2 == 0` is graded from 2 to 10. The limits of a `u8` or a `Size` don't count as a range.
 
 A field with no range is refused by name, as in "TryoutForm.grit has no declared range", and so is one that isn't a number. To leave a field out, or to pool it under another name, import `Form` and give the record a line:
@@ -44,6 +46,8 @@ A field with no range is refused by name, as in "TryoutForm.grit has no declared
 data YouthForm { speed: Int where 0 <= it <= 100, remarks: Text }
 YouthForm is Form { speed as "pace"; skip remarks }
 ```
+
+If another module files a form whose field has a private Decimal or distinct type, make that type `pub`, or write `YouthForm is Form` beside the record.
 
 To have a bad form stop the build, write `const youth_fields = calibrator.fields_of<YouthForm>()`.
 
