@@ -86,7 +86,7 @@ fn read_string(edit scanner: Scanner) -> List<Text> {
   while not scanner.eat(quote) and scanner.next() is some(char) {
     if char == '\\' { _ = scanner.next() }
 
-    // allow(deep-input): it only goes as deep as a string in the program's own source
+    // allow(may-not-terminate): each call starts further on in the program's own source
     if char == '{' and quote != "'" { words.extend(["("] + read_words(edit scanner) + [")"]) }
   }
 
