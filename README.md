@@ -36,9 +36,13 @@ A form is a `data` record. Each field is an integer, a float or a Decimal, and a
 
 Write both ends of each range, as in `where 0 <= it <= 100`, on the field, its type or the record. Use plain numbers or constants. On a type, another condition can follow a comma, as in `where 20 <= it <= 80, it % 5 == 0`. A field takes only one condition, so there write `where 20 <= it <= 80 and it % 5 == 0`. Beside such an `and`, the ends have to be plain numbers. On the record, a condition about a single field has to be a range or a step, as in `where 20 <= pace <= 80, pace % 5 == 0`.
 
-A range can run through several fields, as in `where 20 <= floor <= ceiling <= 80`. Its ends have to be plain numbers, and each field gets both. **Any other condition on several fields is passed over**, so `where min(pace, passing) >= 30` doesn't make 30 the low end of either.
+A range can run through several fields, as in `where 20 <= floor <= ceiling <= 80`. Its ends have to be plain numbers, and each field gets both.
 
-The lowest mark that a field allows is a 0 and the highest is a 1, so `where 1 <= it <= 10, it % 2 == 0` is graded from 2 to 10. The limits of a `u8` or a `Size` don't count as a range.
+Two kinds of condition are *filters*. **A filter declares no range**, and there's no warning if you meant it to:
+- Any other condition on several fields. Percentages under `where [pace, passing].all(mark => 20 <= mark <= 80)` are still graded from 0 to 100, and `where floor < ceiling` moves no end of either.
+- A type that picks out some of a form's reports. `PercentForm where 20 <= it.pace <= 80` is graded as a PercentForm, from 0 to 100.
+
+The lowest mark that a field allows, before any filter, is a 0 and the highest is a 1, so `where 1 <= it <= 10, it % 2 == 0` is graded from 2 to 10. The limits of a `u8` or a `Size` don't count as a range.
 
 A field with no range is refused by name, as in "TryoutForm.grit has no declared range", and so is one that isn't a number. To leave a field out, or to pool it under another name, import `Form` and give the record a line:
 

@@ -1,4 +1,5 @@
-// The lowest mark that a field allows is a 0 and the highest is a 1, however its range is written.
+// The lowest mark that a field allows, before any filter, is a 0 and the highest is a 1, however
+// its range is written.
 import calibrator { BadField, Form, Grade, Pool, fields_of }
 import ./samples { Percent, Private, Scouting, file }
 
@@ -208,4 +209,21 @@ type Strong = Plain where it.pace >= 50
 test "a type that picks out some of a form's reports is graded as that form" {
   strong: Strong = Plain { pace: 50 }
   expect grades(strong) == [0.5]
+}
+
+data Banded { pace: Percent, passing: Percent } where [pace, passing].all(mark => 20 <= mark <= 80)
+type BandedPace = One<Percent> where 20 <= it.pace <= 80
+
+test "a filter that looks like a range moves no end" {
+  expect grades(Banded { pace: 20, passing: 80 }) == [0.2, 0.8]
+  banded: BandedPace = One { pace: 20 }
+  expect grades(banded) == [0.2]
+}
+
+data BareBanded { pace: Int, passing: Int } where [pace, passing].all(mark => 20 <= mark <= 80)
+type BarePace = One<Int> where 20 <= it.pace <= 80
+
+test "a field with only a filter has no range" {
+  expect fields_of<BareBanded>() fails BadField { field: "pace", fault: :no_range, .. }
+  expect fields_of<BarePace>() fails BadField { field: "pace", fault: :no_range, .. }
 }
