@@ -1,4 +1,4 @@
-// Estimates how lenient a scout is, trusting the estimate less when there are few reports.
+// Estimates how lenient a scout is, trusting the estimate less when there's little behind it.
 
 must only panic explicitly
 
@@ -11,7 +11,8 @@ pub data ScoutEstimate {
   reports: Size,
   // The mean of every grade that the scout gave, or none if there are no reports.
   raw_mean: Grade?,
-  // The share of the gap from the pool's mean that's put down to the scout, and not to chance.
+  // The share of the gap that's put down to the scout, and not to chance. That's the gap from the
+  // pool's mean, or on shared players the shared gap.
   weight: Weight,
   // This is taken off each of the scout's grades. It's negative for a harsh scout.
   leniency: Offset,
@@ -42,14 +43,60 @@ pub fn estimate(
   }
 }
 
-// This rounds toward zero, so that rounding never overstates a correction.
-fn shrink(gap: Offset, reports: Size, prior_reports: Size) -> Offset {
-  require reports > 0
+// How a scout's grades compare with other scouts' grades for the same players and fields.
+pub data PeerComparison {
+  // How many different players the scout has a shared grade on.
+  shared_players: Size,
+  // The mean of each shared grade less its peer grade, or none if no grade is shared.
+  shared_gap: Offset?,
+  // The shared gap, shrunk by the scout's weight.
+  estimate: Offset,
+  // True if the leniency differs from the estimate, to stay within the gap from the pool's mean.
+  is_held: Bool,
+}
+
+pub const nothing_shared = PeerComparison {
+  shared_players: 0,
+  shared_gap: none,
+  estimate: 0,
+  is_held: false,
+}
+
+// Estimates the leniency of a scout who has reports, as if that scout had also agreed with other
+// scouts on `prior_players` more players.
+pub fn estimate_on_shared(
+  raw_mean: Grade,
+  pool_mean: Grade,
+  reports: Size,
+  shared_gap: Offset?,
+  shared_players: Size,
+  prior_players: Size,
+) -> (ScoutEstimate, PeerComparison) {
+  require (shared_gap is none) == (shared_players == 0)
+
+  gap = shared_gap
+    else return (ScoutEstimate { reports, raw_mean, weight: 0, leniency: 0 }, nothing_shared)
+
+  weight = shrink(1, shared_players, prior_players)
+  shrunk = shrink(gap, shared_players, prior_players)
+  leniency = held_within(raw_mean - pool_mean, shrunk)
+  (
+    ScoutEstimate { reports, raw_mean, weight, leniency },
+    PeerComparison { shared_players, shared_gap, estimate: shrunk, is_held: leniency != shrunk },
+  )
+}
+
+fn held_within(gap: Offset, shrunk: Offset) -> Offset { shrunk.clamp(min(gap, 0), max(gap, 0)) }
+
+// `count` is of reports or of shared players. This rounds toward zero, so that rounding never
+// overstates a correction.
+fn shrink(gap: Offset, count: Size, prior: Size) -> Offset {
+  require count > 0
 
   claim is_between_zero_and(gap, result)
-  claim result.units == gap.units.sign() * kept(gap.units.abs(), reports, prior_reports)
+  claim result.units == gap.units.sign() * kept(gap.units.abs(), count, prior)
 
-  Fraction.units(Int(i128(gap.units) * reports / (reports + prior_reports)))
+  Fraction.units(Int(i128(gap.units) * count / (count + prior)))
 }
 
 pub spec fn is_between_zero_and(gap: Fraction, correction: Fraction) -> Bool {
