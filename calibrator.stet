@@ -2,7 +2,7 @@
 
 pub module
 
-part calibration, formulas, ids
+part calibration, formulas, ids, peers
 
 import fnv
 import idmap { Groups, Id, IdMap, NamedIdMap }

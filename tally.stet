@@ -14,6 +14,14 @@ pub fn Tally.add(edit self, value: Offset) {
   @count += 1
 }
 
+// Returns the tally of the values that are left, once those in `part` are taken out.
+pub fn Tally.without(self, part: Tally) -> Tally {
+  require part.count <= @count,
+    (@total - part.total).abs() <= i128(@count - part.count) * units_in_one
+
+  Tally { total: @total - part.total, count: @count - part.count }
+}
+
 // Returns the mean to the nearest billionth, or none if nothing has been added.
 pub fn Tally.mean(self) -> Offset? {
   claim (result is none) == (@count == 0)
