@@ -2,9 +2,10 @@
 
 pub module
 
-part calibration, formulas, ids, peers
+part calibration, circles, formulas, ids, peers
 
 import fnv
+import graph { UnionFind }
 import idmap { Groups, Id, IdMap, NamedIdMap }
 import splitmix
 import ./form

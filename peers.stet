@@ -12,6 +12,9 @@ pub data SharedCalibration {
   players: Map<Text, Map<Text, PooledGrade>>,
   // Every scout, by name, with what that scout's leniency came from.
   comparisons: Map<Text, PeerComparison>,
+  // The names of the scouts who are linked by shared grades, directly or through others. Each scout
+  // with a report is in one. The largest comes first, and ties go by their first names.
+  circles: List<List<Text>>,
 }
 
 // Like `calibrate`, but judges each scout only on the grades that are shared, where another scout
@@ -21,7 +24,7 @@ pub fn Pool.calibrate_on_shared_players(self, prior_players: Size = 5) -> Shared
   pool_mean = @mean_grade(@reports.ids())
   (scouts, comparisons) = @shared_estimates(pool_mean, prior_players)
   players = @players_grades(scouts)
-  SharedCalibration { pool_mean, scouts, players, comparisons }
+  SharedCalibration { pool_mean, scouts, players, comparisons, circles: @circles() }
 }
 
 fn Pool.shared_estimates(

@@ -95,6 +95,7 @@ test "a scout's own repeats, or another scout's other fields, share nothing" {
   _ = pool.find_or_add_scout("Cy")
   found = pool.calibrate_on_shared_players(prior_players: 0)
   expect figures(found, each("Ann", "Bo", "Cy")) == (0, 0, none, 0, 0, false)
+  expect found.circles == [["Ann"], ["Bo"]]
 }
 
 test "a shared gap is over every shared field, and corrects the other fields too" {
@@ -124,4 +125,29 @@ test "a peer grade is rounded before it's compared, and a half goes away from ze
   // Cy's gaps are now -1 and 0.
   for scout in ["Bo", "Cy"] { _ = file(edit pool, scout, "Lou", Fine { pace: 0 }) }
   expect pool.calibrate_on_shared_players().comparisons["Cy"].shared_gap == -0.000000001
+}
+
+test "an empty pool has no circles" {
+  expect Pool.new().calibrate_on_shared_players().circles.is_empty()
+}
+
+test "a chain of scouts is one circle, until the report that links it is removed" {
+  var pool = paces([("Di", "Kai", 50), ("Ed", "Kai", 50)])
+  link = file(edit pool, "Ed", "Lou", Youth { pace: 50 })
+  for (scout, player) in [("Cy", "Lou"), ("Bo", "Max"), ("Flo", "Max"), ("Ann", "Ned")] {
+    _ = file(edit pool, scout, player, Youth { pace: 50 })
+  }
+
+  expect pool.calibrate_on_shared_players().circles == [["Cy", "Di", "Ed"], ["Bo", "Flo"], ["Ann"]]
+
+  expect pool.remove_report(link)
+  found = pool.calibrate_on_shared_players()
+  expect found.circles == [["Bo", "Flo"], ["Di", "Ed"], ["Ann"], ["Cy"]]
+  expect found.comparisons["Cy"].shared_gap is none
+}
+
+test "a circle's names are sorted by their bytes" {
+  pool = paces(["Émile", "scout 2", "ann", "scout 10", "Zed", ""].map(name => (name, "Kai", 50)))
+  expect pool.calibrate_on_shared_players().circles
+    == [["", "Zed", "ann", "scout 10", "scout 2", "Émile"]]
 }

@@ -1,0 +1,45 @@
+// Finds the circles: the groups of scouts who are linked by the grades that they share.
+
+part of calibrator
+
+// Returns each circle's names in order, with the largest circle first.
+fn Pool.circles(self) -> List<List<Text>> {
+  roots = @linked_scouts().labels(@scouts.by_id.size())
+  var members = List<Member>()
+  for scout in @scouts.by_id.ids() {
+    if not @authors.members_of(scout).is_empty() {
+      members.push(Member { name: @scouts.name_of(scout), root: roots[@place_of(scout)] })
+    }
+  }
+
+  // The groups come in the order of their first names, which the stable sort keeps for ties.
+  members.sort_by(member => member.name[..])
+  circles = members.group_by(member => member.root).values()
+  circles.map(circle => circle.map(member => member.name)).sorted_by(circle => -circle.size)
+}
+
+// A scout who has reports. All the members of a circle have the same root.
+type Member { name: Text, root: Size }
+
+// Links each scout with the first one who rated the same player in the same field. That makes the
+// same circles as linking every pair would.
+fn Pool.linked_scouts(self) -> UnionFind {
+  var linked = UnionFind.new(), first_raters = Map<PlayerField, Size>()
+  for report in @reports.ids() {
+    place = @place_of(@authors.owner_of(report) else never)
+    player = @subjects.owner_of(report) else never
+    for rating in @reports.at(report).ratings {
+      first = first_raters.get_or_insert(PlayerField { player, field: rating.field }, place)
+      _ = linked.union(first, place)
+    }
+  }
+
+  linked
+}
+
+// Numbers the scouts from 0, as a UnionFind needs.
+fn Pool.place_of(self, scout: Id<Scout>) -> Size {
+  require @scouts.has(scout)
+
+  @scouts.by_id.position_of(scout)
+}
