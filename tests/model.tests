@@ -140,6 +140,7 @@ test "the order that reports arrive in changes nothing" (filings: List<Filing>) 
   for filing in filings { _ = filing.add_to(edit forward) }
   for filing in filings.reversed() { _ = filing.add_to(edit backward) }
   expect forward.calibrate() == backward.calibrate()
+  expect forward.calibrate_on_shared_players() == backward.calibrate_on_shared_players()
 }
 
 data Unranged { pace: Scouting, grit: Int }
@@ -164,6 +165,7 @@ test "a report that's refused or removed leaves the grades exactly as they were"
   expect pool.add_report(scout, player, Youth {}) fails :blank
   expect pool.remove_report(report)
   expect pool.calibrate() == plain.calibrate()
+  expect pool.calibrate_on_shared_players() == plain.calibrate_on_shared_players()
 }
 
 test "a scout who filed every report has nobody to differ from, and changes no grade" (
