@@ -21,6 +21,10 @@ pub data SharedCalibration {
 // rated the same player in the same field. `prior_players` is how many players a scout has to share
 // before half of the shared gap is corrected. With 0, nothing is shrunk.
 pub fn Pool.calibrate_on_shared_players(self, prior_players: Size = 5) -> SharedCalibration {
+  claim every _, estimate in result.scouts { is_within_gap(estimate, result.pool_mean) }
+  claim @is_mean_of(result.pool_mean, @reports.ids())
+  claim @are_players_grades(result.players, result.scouts)
+
   pool_mean = @mean_grade(@reports.ids())
   (scouts, comparisons) = @shared_estimates(pool_mean, prior_players)
   players = @players_grades(scouts)
@@ -32,6 +36,8 @@ fn Pool.shared_estimates(
   pool_mean: Grade?,
   prior_players: Size,
 ) -> (Map<Text, ScoutEstimate>, Map<Text, PeerComparison>) {
+  claim every _, estimate in result.0 { is_within_gap(estimate, pool_mean) }
+
   var estimates = Map<Text, ScoutEstimate>(), comparisons = Map<Text, PeerComparison>()
   everyone = @tallies(@reports.ids())
   for scout in @scouts.by_id.ids() {
@@ -50,6 +56,8 @@ fn Pool.shared_estimate(
   pool_mean: Grade?,
   prior_players: Size,
 ) -> (ScoutEstimate, PeerComparison) {
+  claim is_within_gap(result.0, pool_mean)
+
   reports = @authors.members_of(scout)
   raw_mean = @mean_grade(reports) else return (shrinkage.no_evidence, shrinkage.nothing_shared)
   mean = pool_mean else panic("a scout's grades are among the pool's")

@@ -74,6 +74,11 @@ pub fn estimate_on_shared(
 ) -> (ScoutEstimate, PeerComparison) {
   require (shared_gap is none) == (shared_players == 0)
 
+  claim result.0.reports == reports and result.0.raw_mean == raw_mean
+  claim result.1.shared_gap == shared_gap and result.1.shared_players == shared_players
+  claim is_between_zero_and(raw_mean - pool_mean, result.0.leniency)
+  claim is_between_zero_and(shared_gap else 0, result.0.leniency)
+
   gap = shared_gap
     else return (ScoutEstimate { reports, raw_mean, weight: 0, leniency: 0 }, nothing_shared)
 
@@ -127,6 +132,33 @@ pub proof fn fewer_reports_shrink_more(
 
   kept_grows((raw_mean - pool_mean).units.abs(), fewer, more, prior_reports)
   kept_grows(Fraction(1).units, fewer, more, prior_reports)
+}
+
+// With both gaps the same, a scout with fewer shared players is never corrected more, or given more
+// weight, however many reports either has. One who shares no player isn't corrected at all.
+pub proof fn fewer_shared_players_shrink_more(
+  raw_mean: Grade,
+  pool_mean: Grade,
+  shared_gap: Offset,
+  fewer: Size,
+  more: Size,
+  reports: (Size, Size),
+  prior_players: Size,
+) {
+  require 0 < fewer <= more
+
+  claim is_between_zero_and(
+    estimate_on_shared(raw_mean, pool_mean, reports.1, shared_gap, more, prior_players).0.leniency,
+    estimate_on_shared(raw_mean, pool_mean, reports.0, shared_gap, fewer, prior_players).0.leniency,
+  )
+  claim estimate_on_shared(
+    raw_mean, pool_mean, reports.0, shared_gap, fewer, prior_players,
+  ).0.weight
+    <= estimate_on_shared(raw_mean, pool_mean, reports.1, shared_gap, more, prior_players).0.weight
+  claim estimate_on_shared(raw_mean, pool_mean, reports.0, none, 0, prior_players).0.leniency == 0
+
+  kept_grows(shared_gap.units.abs(), fewer, more, prior_players)
+  kept_grows(Fraction(1).units, fewer, more, prior_players)
 }
 
 // How many of a gap's units are left after shrinking.
