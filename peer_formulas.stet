@@ -1,0 +1,134 @@
+// What a calibration on shared players has to say about the reports in a pool. These are
+// README.md's formulas, as exact sums in billionths. They share no code with peers.stet, which they
+// judge.
+
+part of calibrator
+
+// Says that a report is on this player, and by someone other than this scout.
+spec fn Pool.is_peer_report(
+  self,
+  report: Id<Report>,
+  scout: Id<Scout>,
+  player: Id<Player>,
+) -> Bool {
+  @subjects.owner_of(report) == player and @authors.owner_of(report) != scout
+}
+
+spec fn Pool.peer_count(self, scout: Id<Scout>, player: Id<Player>, field: Text) -> Int {
+  @reports.ids().sum(report => {
+    if @is_peer_report(report, scout, player) { count_in(field, @ratings_at(report)) } else { 0 }
+  })
+}
+
+spec fn Pool.peer_total(self, scout: Id<Scout>, player: Id<Player>, field: Text) -> Int {
+  @reports.ids().sum(report => {
+    if @is_peer_report(report, scout, player) { total_in(field, @ratings_at(report)) } else { 0 }
+  })
+}
+
+// Says that another scout rated this report's player in this rating's field.
+spec fn Pool.is_shared(self, scout: Id<Scout>, report: Id<Report>, rating: Rating) -> Bool {
+  @subjects.owner_of(report) is some(player) and @peer_count(scout, player, rating.field) > 0
+}
+
+// How far a grade is above its peer grade, or 0 if it isn't shared.
+spec fn Pool.above_peers(self, scout: Id<Scout>, report: Id<Report>, rating: Rating) -> Int {
+  player = @subjects.owner_of(report) else return 0
+  count = @peer_count(scout, player, rating.field)
+  if count <= 0 { return 0 }
+  rating.grade.units - (2 * @peer_total(scout, player, rating.field) + count) / (2 * count)
+}
+
+spec fn Pool.shared_count(self, scout: Id<Scout>, reports: [Id<Report>]) -> Int {
+  reports.sum(report => @ratings_at(report).count(rating => @is_shared(scout, report, rating)))
+}
+
+spec fn Pool.shared_total(self, scout: Id<Scout>, reports: [Id<Report>]) -> Int {
+  reports.sum(report => @ratings_at(report).sum(rating => @above_peers(scout, report, rating)))
+}
+
+// Says that one of these reports has a shared grade on this player.
+spec fn Pool.shares(self, scout: Id<Scout>, reports: [Id<Report>], player: Id<Player>) -> Bool {
+  reports.any(report => {
+    @subjects.owner_of(report) == player
+      and @ratings_at(report).any(rating => @is_shared(scout, report, rating))
+  })
+}
+
+// Says that every scout has the right figures, under the right name, and that there are no others.
+spec fn Pool.are_shared_estimates(
+  self,
+  estimates: Map<Text, ScoutEstimate>,
+  comparisons: Map<Text, PeerComparison>,
+  pool_mean: Grade?,
+  prior_players: Int,
+) -> Bool {
+  every name: Text {
+    if @scouts.find(name) is some(scout) {
+      estimates.get(name) is some(estimate)
+        and comparisons.get(name) is some(comparison)
+        and @is_shared_estimate_of(estimate, comparison, scout, pool_mean, prior_players)
+    } else {
+      not estimates.has(name) and not comparisons.has(name)
+    }
+  }
+}
+
+spec fn Pool.is_shared_estimate_of(
+  self,
+  estimate: ScoutEstimate,
+  comparison: PeerComparison,
+  scout: Id<Scout>,
+  pool_mean: Grade?,
+  prior_players: Int,
+) -> Bool {
+  filed = @authors.members_of(scout)
+  estimate.reports == filed.size
+    and @is_mean_of(estimate.raw_mean, filed)
+    and is_mean(comparison.shared_gap, @shared_total(scout, filed), @shared_count(scout, filed))
+    and comparison.shared_players
+      == @players.by_id.ids().count(player => @shares(scout, filed, player))
+    and is_shrunk_and_held(estimate, comparison, pool_mean, prior_players)
+}
+
+// Division rounds toward zero, as a weight and an estimate do.
+spec fn is_shrunk_and_held(
+  estimate: ScoutEstimate,
+  comparison: PeerComparison,
+  pool_mean: Grade?,
+  prior_players: Int,
+) -> Bool {
+  players = comparison.shared_players
+  gap = comparison.shared_gap
+    else return players == 0
+      and estimate.weight == 0
+      and comparison.estimate == 0
+      and estimate.leniency == 0
+      and not comparison.is_held
+
+  pool_mean is some(mean)
+    and estimate.raw_mean is some(raw_mean)
+    and players > 0
+    and prior_players >= 0
+    and estimate.weight.units == scale.units_in_one * players / (players + prior_players)
+    and comparison.estimate.units == gap.units * players / (players + prior_players)
+    and estimate.leniency.units == held(comparison.estimate.units, (raw_mean - mean).units)
+    and comparison.is_held == (estimate.leniency != comparison.estimate)
+}
+
+spec fn held(estimate: Int, gap: Int) -> Int {
+  if estimate.sign() != gap.sign() {
+    0
+  } else if estimate.abs() > gap.abs() {
+    gap
+  } else {
+    estimate
+  }
+}
+
+// Says that each of a scout's shared grades equals its peer grade.
+spec fn Pool.agrees_with_peers(self, scout: Id<Scout>) -> Bool {
+  every report in @authors.members_of(scout) {
+    every rating in @ratings_at(report) { @above_peers(scout, report, rating) == 0 }
+  }
+}
