@@ -4,18 +4,50 @@ part of calibrator
 
 // Returns each circle's names in order, with the largest circle first.
 fn Pool.circles(self) -> List<List<Text>> {
+  claim every name: Text {
+    times_listed(result, name) == if @has_filed(name) { 1 } else { 0 }
+  }
+
+  var members = @members()
+
+  // The groups come in the order of their first names, which the stable sort keeps for ties.
+  members.sort_by(member => member.name[..])
+  groups = members.group_by(member => member.root)
+  circles = groups.values().map(group => group.map(member => member.name))
+  prove every name: Text {
+    times_listed(circles, name) == members.count(member => member.name == name)
+  } by {
+    grouping_lists_each_once(members, groups, name)
+  }
+
+  circles.sorted_by(circle => -circle.size)
+}
+
+fn Pool.members(self) -> List<Member> {
+  claim every name: Text {
+    result.count(member => member.name == name) == if @has_filed(name) { 1 } else { 0 }
+  }
+
   roots = @linked_scouts().labels(@scouts.by_id.size())
   var members = List<Member>()
-  for scout in @scouts.by_id.ids() {
+  scouts = @scouts.by_id.ids()
+  for at, scout in scouts {
+    invariant every name: Text {
+      members.count(member => member.name == name)
+        == if @has_filed(name) and @scouts.find(name) is some(key) and scouts[..at].has(key) {
+          1
+        } else {
+          0
+        }
+    }
+
+    proof name_finds(@scouts, scout)
     if not @authors.members_of(scout).is_empty() {
       members.push(Member { name: @scouts.name_of(scout), root: roots[@place_of(scout)] })
     }
   }
 
-  // The groups come in the order of their first names, which the stable sort keeps for ties.
-  members.sort_by(member => member.name[..])
-  circles = members.group_by(member => member.root).values()
-  circles.map(circle => circle.map(member => member.name)).sorted_by(circle => -circle.size)
+  members
 }
 
 // A scout who has reports. All the members of a circle have the same root.

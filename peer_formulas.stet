@@ -132,3 +132,11 @@ spec fn Pool.agrees_with_peers(self, scout: Id<Scout>) -> Bool {
     every rating in @ratings_at(report) { @above_peers(scout, report, rating) == 0 }
   }
 }
+
+spec fn Pool.has_filed(self, name: Text) -> Bool {
+  @scouts.find(name) is some(scout) and @authors.members_of(scout).size > 0
+}
+
+spec fn times_listed(circles: [List<Text>], name: Text) -> Int {
+  circles.sum(circle => circle.count(member => member == name))
+}

@@ -31,6 +31,10 @@ pub fn Pool.calibrate_on_shared_players(self, prior_players: Size = 5) -> Shared
     if @scouts.find(name) is some(scout) and @agrees_with_peers(scout) { estimate.leniency == 0 }
   }
 
+  claim every name: Text {
+    times_listed(result.circles, name) == if @has_filed(name) { 1 } else { 0 }
+  }
+
   pool_mean = @mean_grade(@reports.ids())
   (scouts, comparisons) = @shared_estimates(pool_mean, prior_players)
   prove every name, estimate in scouts {

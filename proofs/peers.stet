@@ -96,3 +96,19 @@ proof fn agreement_is_not_corrected(
     prove comparisons.get(name) is some(comparison) and (comparison.shared_gap else 0) == 0
   }
 }
+
+proof fn grouping_lists_each_once(members: [Member], groups: Map<Size, List<Member>>, name: Text) {
+  require every member in members { groups.has(member.root) }
+  require every root, group in groups {
+    identical(group, members.filter(member => member.root == root))
+  }
+
+  claim times_listed(groups.values().map(group => group.map(member => member.name)), name)
+    == members.count(member => member.name == name)
+
+  sum_by_groups(members, member => member.root, groups, member => if member.name == name {
+    1
+  } else {
+    0
+  })
+}
