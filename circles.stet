@@ -8,7 +8,10 @@ fn Pool.circles(self) -> List<List<Text>> {
     times_listed(result, name) == if @has_filed(name) { 1 } else { 0 }
   }
 
+  claim @keeps_peers_together(result)
+
   var members = @members()
+  spec unsorted = members
 
   // The groups come in the order of their first names, which the stable sort keeps for ties.
   members.sort_by(member => member.name[..])
@@ -20,6 +23,8 @@ fn Pool.circles(self) -> List<List<Text>> {
     grouping_lists_each_once(members, groups, name)
   }
 
+  prove @roots_join_peers(members)
+  proof grouping_keeps_peers_together(self, members, groups)
   circles.sorted_by(circle => -circle.size)
 }
 
@@ -27,6 +32,8 @@ fn Pool.members(self) -> List<Member> {
   claim every name: Text {
     result.count(member => member.name == name) == if @has_filed(name) { 1 } else { 0 }
   }
+
+  claim @roots_join_peers(result)
 
   roots = @linked_scouts().labels(@scouts.by_id.size())
   var members = List<Member>()
@@ -39,6 +46,10 @@ fn Pool.members(self) -> List<Member> {
         } else {
           0
         }
+    }
+
+    invariant every member in members {
+      @scouts.find(member.name) is some(key) and roots.get(@place_of(key)) == member.root
     }
 
     proof name_finds(@scouts, scout)
@@ -56,11 +67,31 @@ type Member { name: Text, root: Size }
 // Links each scout with the first one who rated the same player in the same field. That makes the
 // same circles as linking every pair would.
 fn Pool.linked_scouts(self) -> UnionFind {
+  claim every a: Id<Scout> {
+    every b: Id<Scout> {
+      if @scouts.has(a) and @scouts.has(b) and @are_peers(a, b) {
+        result.smallest_in_set(@place_of(a)) == result.smallest_in_set(@place_of(b))
+      }
+    }
+  }
+
   var linked = UnionFind.new(), first_raters = Map<PlayerField, Size>()
-  for report in @reports.ids() {
+  reports = @reports.ids()
+  for at, report in reports {
+    invariant every earlier in reports[..at] {
+      @is_linked(earlier, @ratings_at(earlier), linked, first_raters)
+    }
+
     place = @place_of(@authors.owner_of(report) else never)
     player = @subjects.owner_of(report) else never
-    for rating in @reports.at(report).ratings {
+    ratings = @reports.at(report).ratings
+    for done, rating in ratings {
+      invariant every earlier in reports[..at] {
+        @is_linked(earlier, @ratings_at(earlier), linked, first_raters)
+      }
+
+      invariant @is_linked(report, ratings[..done], linked, first_raters)
+
       first = first_raters.get_or_insert(PlayerField { player, field: rating.field }, place)
       _ = linked.union(first, place)
     }

@@ -140,3 +140,29 @@ spec fn Pool.has_filed(self, name: Text) -> Bool {
 spec fn times_listed(circles: [List<Text>], name: Text) -> Int {
   circles.sum(circle => circle.count(member => member == name))
 }
+
+// Says that two scouts rated the same player in the same field.
+spec fn Pool.are_peers(self, a: Id<Scout>, b: Id<Scout>) -> Bool {
+  any ours in @authors.members_of(a) {
+    any theirs in @authors.members_of(b) {
+      @subjects.owner_of(ours) == @subjects.owner_of(theirs) and any rating in @ratings_at(ours) {
+        any other in @ratings_at(theirs) { rating.field == other.field }
+      }
+    }
+  }
+}
+
+spec fn Pool.name_peers(self, a: Text, b: Text) -> Bool {
+  @scouts.find(a) is some(first) and @scouts.find(b) is some(second) and @are_peers(first, second)
+}
+
+// Says that a circle has every peer of each of its members.
+spec fn Pool.keeps_peers_together(self, circles: [List<Text>]) -> Bool {
+  every circle in circles {
+    every name in circle {
+      every other: Text {
+        if @name_peers(name, other) { circle.has(other) }
+      }
+    }
+  }
+}

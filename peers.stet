@@ -35,6 +35,8 @@ pub fn Pool.calibrate_on_shared_players(self, prior_players: Size = 5) -> Shared
     times_listed(result.circles, name) == if @has_filed(name) { 1 } else { 0 }
   }
 
+  claim @keeps_peers_together(result.circles)
+
   pool_mean = @mean_grade(@reports.ids())
   (scouts, comparisons) = @shared_estimates(pool_mean, prior_players)
   prove every name, estimate in scouts {

@@ -112,3 +112,45 @@ proof fn grouping_lists_each_once(members: [Member], groups: Map<Size, List<Memb
     0
   })
 }
+
+// Says that a report's scout is in the same set as the first rater of each of these fields.
+spec fn Pool.is_linked(
+  self,
+  report: Id<Report>,
+  ratings: [Rating],
+  linked: UnionFind,
+  first_raters: Map<PlayerField, Size>,
+) -> Bool {
+  @authors.owner_of(report) is some(scout)
+    and @scouts.has(scout)
+    and @subjects.owner_of(report) is some(player)
+    and every rating in ratings {
+      first_raters.get(PlayerField { player, field: rating.field }) is some(first)
+        and linked.smallest_in_set(first) == linked.smallest_in_set(@place_of(scout))
+    }
+}
+
+spec fn Pool.roots_join_peers(self, members: [Member]) -> Bool {
+  every a in members {
+    every b in members {
+      if @name_peers(a.name, b.name) { a.root == b.root }
+    }
+  }
+}
+
+proof fn grouping_keeps_peers_together(
+  pool: Pool,
+  members: [Member],
+  groups: Map<Size, List<Member>>,
+) {
+  require pool.roots_join_peers(members)
+  require every name: Text {
+    if pool.has_filed(name) { members.count(member => member.name == name) > 0 }
+  }
+
+  require every root, group in groups {
+    identical(group, members.filter(member => member.root == root))
+  }
+
+  claim pool.keeps_peers_together(groups.values().map(group => group.map(member => member.name)))
+}
