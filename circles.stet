@@ -9,9 +9,9 @@ fn Pool.circles(self) -> List<List<Text>> {
   }
 
   claim @keeps_peers_together(result)
+  claim @keeps_strangers_apart(result)
 
   var members = @members()
-  spec unsorted = members
 
   // The groups come in the order of their first names, which the stable sort keeps for ties.
   members.sort_by(member => member.name[..])
@@ -25,6 +25,8 @@ fn Pool.circles(self) -> List<List<Text>> {
 
   prove @roots_join_peers(members)
   proof grouping_keeps_peers_together(self, members, groups)
+  prove @roots_part_strangers(members)
+  proof grouping_keeps_strangers_apart(self, members, groups)
   circles.sorted_by(circle => -circle.size)
 }
 
@@ -34,6 +36,7 @@ fn Pool.members(self) -> List<Member> {
   }
 
   claim @roots_join_peers(result)
+  claim @roots_part_strangers(result)
 
   roots = @linked_scouts().labels(@scouts.by_id.size())
   var members = List<Member>()
@@ -75,12 +78,16 @@ fn Pool.linked_scouts(self) -> UnionFind {
     }
   }
 
+  claim @links_no_strangers(result)
+
   var linked = UnionFind.new(), first_raters = Map<PlayerField, Size>()
   reports = @reports.ids()
   for at, report in reports {
     invariant every earlier in reports[..at] {
       @is_linked(earlier, @ratings_at(earlier), linked, first_raters)
     }
+
+    invariant @links_no_strangers(linked) and @are_raters(first_raters)
 
     place = @place_of(@authors.owner_of(report) else never)
     player = @subjects.owner_of(report) else never
@@ -91,8 +98,19 @@ fn Pool.linked_scouts(self) -> UnionFind {
       }
 
       invariant @is_linked(report, ratings[..done], linked, first_raters)
+      invariant @links_no_strangers(linked) and @are_raters(first_raters)
 
       first = first_raters.get_or_insert(PlayerField { player, field: rating.field }, place)
+      prove @has_rated(place, PlayerField { player, field: rating.field })
+      prove every side: Set<Id<Scout>> {
+        if @is_cut_off(side) { @is_on(side, first) == @is_on(side, place) }
+      } by {
+        raters_are_on_one_side(self, side, first, place, PlayerField {
+          player,
+          field: rating.field,
+        })
+      }
+
       _ = linked.union(first, place)
     }
   }

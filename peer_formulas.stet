@@ -166,3 +166,30 @@ spec fn Pool.keeps_peers_together(self, circles: [List<Text>]) -> Bool {
     }
   }
 }
+
+// Says that no scout on this side has a peer outside it.
+spec fn Pool.is_cut_off(self, side: Set<Id<Scout>>) -> Bool {
+  every a: Id<Scout> {
+    every b: Id<Scout> {
+      if @are_peers(a, b) { side.has(a) == side.has(b) }
+    }
+  }
+}
+
+spec fn Pool.is_named_in(self, side: Set<Id<Scout>>, name: Text) -> Bool {
+  @scouts.find(name) is some(scout) and side.has(scout)
+}
+
+// Says that a chain of peers links any two members of a circle: however the scouts are split into
+// two sides with no peers between them, each circle is all on one side.
+spec fn Pool.keeps_strangers_apart(self, circles: [List<Text>]) -> Bool {
+  every side: Set<Id<Scout>> {
+    if @is_cut_off(side) {
+      every circle in circles {
+        every a in circle {
+          every b in circle { @is_named_in(side, a) == @is_named_in(side, b) }
+        }
+      }
+    }
+  }
+}

@@ -36,6 +36,7 @@ pub fn Pool.calibrate_on_shared_players(self, prior_players: Size = 5) -> Shared
   }
 
   claim @keeps_peers_together(result.circles)
+  claim @keeps_strangers_apart(result.circles)
 
   pool_mean = @mean_grade(@reports.ids())
   (scouts, comparisons) = @shared_estimates(pool_mean, prior_players)

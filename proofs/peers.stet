@@ -154,3 +154,64 @@ proof fn grouping_keeps_peers_together(
 
   claim pool.keeps_peers_together(groups.values().map(group => group.map(member => member.name)))
 }
+
+spec fn Pool.is_on(self, side: Set<Id<Scout>>, place: Int) -> Bool {
+  0 <= place < @scouts.by_id.size() and side.has(@scouts.by_id.id_at(place))
+}
+
+spec fn Pool.links_no_strangers(self, linked: UnionFind) -> Bool {
+  every side: Set<Id<Scout>> {
+    if @is_cut_off(side) {
+      every place: Size {
+        @is_on(side, place) == @is_on(side, linked.smallest_in_set(place))
+      }
+    }
+  }
+}
+
+spec fn Pool.has_rated(self, place: Int, rated: PlayerField) -> Bool {
+  0 <= place < @scouts.by_id.size()
+    and any report in @authors.members_of(@scouts.by_id.id_at(place)) {
+      @subjects.owner_of(report) == rated.player
+        and any rating in @ratings_at(report) { rating.field == rated.field }
+    }
+}
+
+spec fn Pool.are_raters(self, first_raters: Map<PlayerField, Size>) -> Bool {
+  every rated, first in first_raters { @has_rated(first, rated) }
+}
+
+proof fn raters_are_on_one_side(
+  pool: Pool,
+  side: Set<Id<Scout>>,
+  a: Int,
+  b: Int,
+  rated: PlayerField,
+) {
+  require pool.has_rated(a, rated), pool.has_rated(b, rated)
+
+  claim if pool.is_cut_off(side) { pool.is_on(side, a) == pool.is_on(side, b) }
+
+  prove pool.are_peers(pool.scouts.by_id.id_at(a), pool.scouts.by_id.id_at(b))
+}
+
+spec fn Pool.roots_part_strangers(self, members: [Member]) -> Bool {
+  every side: Set<Id<Scout>> {
+    if @is_cut_off(side) {
+      every member in members { @is_named_in(side, member.name) == @is_on(side, member.root) }
+    }
+  }
+}
+
+proof fn grouping_keeps_strangers_apart(
+  pool: Pool,
+  members: [Member],
+  groups: Map<Size, List<Member>>,
+) {
+  require pool.roots_part_strangers(members)
+  require every root, group in groups {
+    identical(group, members.filter(member => member.root == root))
+  }
+
+  claim pool.keeps_strangers_apart(groups.values().map(group => group.map(member => member.name)))
+}
