@@ -100,15 +100,13 @@ fn Pool.linked_scouts(self) -> UnionFind {
       invariant @is_linked(report, ratings[..done], linked, first_raters)
       invariant @links_no_strangers(linked) and @are_raters(first_raters)
 
-      first = first_raters.get_or_insert(PlayerField { player, field: rating.field }, place)
-      prove @has_rated(place, PlayerField { player, field: rating.field })
+      rated = PlayerField { player, field: rating.field }
+      first = first_raters.get_or_insert(rated, place)
+      prove @has_rated(place, rated)
       prove every side: Set<Id<Scout>> {
         if @is_cut_off(side) { @is_on(side, first) == @is_on(side, place) }
       } by {
-        raters_are_on_one_side(self, side, first, place, PlayerField {
-          player,
-          field: rating.field,
-        })
+        raters_are_on_one_side(self, side, first, place, rated)
       }
 
       _ = linked.union(first, place)

@@ -1,6 +1,6 @@
 // What a calibration on shared players has to say about the reports in a pool. These are
-// README.md's formulas, as exact sums in billionths. They share no code with peers.stet, which they
-// judge.
+// README.md's formulas, as exact sums in billionths. They share no code with peers.stet and
+// circles.stet, which they judge.
 
 part of calibrator
 
@@ -152,7 +152,7 @@ spec fn Pool.are_peers(self, a: Id<Scout>, b: Id<Scout>) -> Bool {
   }
 }
 
-spec fn Pool.name_peers(self, a: Text, b: Text) -> Bool {
+spec fn Pool.are_names_of_peers(self, a: Text, b: Text) -> Bool {
   @scouts.find(a) is some(first) and @scouts.find(b) is some(second) and @are_peers(first, second)
 }
 
@@ -161,7 +161,7 @@ spec fn Pool.keeps_peers_together(self, circles: [List<Text>]) -> Bool {
   every circle in circles {
     every name in circle {
       every other: Text {
-        if @name_peers(name, other) { circle.has(other) }
+        if @are_names_of_peers(name, other) { circle.has(other) }
       }
     }
   }

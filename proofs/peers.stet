@@ -1,4 +1,4 @@
-// The terms and lemmas that tie the tallies in peers.stet to peer_formulas.stet.
+// The terms and lemmas that tie peers.stet and circles.stet to peer_formulas.stet.
 
 part of calibrator
 
@@ -88,12 +88,7 @@ proof fn agreement_is_not_corrected(
   }
 
   if pool.scouts.find(name) is some(scout) and pool.agrees_with_peers(scout) {
-    prove every report in pool.authors.members_of(scout) {
-      pool.ratings_at(report).sum(rating => pool.above_peers(scout, report, rating)) == 0
-    }
-
     prove pool.shared_total(scout, pool.authors.members_of(scout)) == 0
-    prove comparisons.get(name) is some(comparison) and (comparison.shared_gap else 0) == 0
   }
 }
 
@@ -133,7 +128,7 @@ spec fn Pool.is_linked(
 spec fn Pool.roots_join_peers(self, members: [Member]) -> Bool {
   every a in members {
     every b in members {
-      if @name_peers(a.name, b.name) { a.root == b.root }
+      if @are_names_of_peers(a.name, b.name) { a.root == b.root }
     }
   }
 }
@@ -155,6 +150,7 @@ proof fn grouping_keeps_peers_together(
   claim pool.keeps_peers_together(groups.values().map(group => group.map(member => member.name)))
 }
 
+// Says that the scout who has this place in the UnionFind is on this side.
 spec fn Pool.is_on(self, side: Set<Id<Scout>>, place: Int) -> Bool {
   0 <= place < @scouts.by_id.size() and side.has(@scouts.by_id.id_at(place))
 }
@@ -192,6 +188,7 @@ proof fn raters_are_on_one_side(
 
   claim if pool.is_cut_off(side) { pool.is_on(side, a) == pool.is_on(side, b) }
 
+  // They rated the same player in the same field.
   prove pool.are_peers(pool.scouts.by_id.id_at(a), pool.scouts.by_id.id_at(b))
 }
 
