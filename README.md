@@ -62,7 +62,8 @@ To have a bad form stop the build, write `const youth_fields = calibrator.fields
 | `add_report(scout, player, form)` | Files a report and returns its id. It fails with `BadField` for a bad form, and with `BadReport` if the scout or the player isn't in the pool, or every field is blank. |
 | `remove_report(id)`, `remove_scout(id)`, `remove_player(id)` | Removes one. A scout's or a player's reports go too. |
 | `scout_of`, `player_of`, `ratings_of`, `has_report`, `reports_by`, `reports_on`, `scout_name`, `player_name` | Follows the links. |
-| `calibrate(prior_reports: 5)` | Returns `pool_mean`, `scouts` and `players`, for the reports that are in the pool now. |
+| `calibrate(prior_reports: 5)` | Returns `pool_mean`, `scouts` and `players`, for the reports that are in the pool now. This is the default method. |
+| `calibrate_on_shared_players(prior_players: 5)` | Returns the same three by [the second method](#calibrating-on-shared-players), with `comparisons` and `circles`. |
 
 An id from another pool is never taken for someone else. It's refused, as a removed one is, unless both pools happen to have given that id to the same name, or to a report that says the same. To be sure of finding someone in a second pool, look them up by the id's `name`.
 
@@ -72,9 +73,56 @@ An id from another pool is never taken for someone else. It's refused, as a remo
     leniency  = weight * (the mean of the scout's grades - the mean of all grades)
     corrected = the mean of (grade - its scout's leniency), kept within 0 to 1
 
-Results are Decimals with nine places, which `F64(x)` converts. A pooled grade also has its `raw` mean and its `correction`, so rank by `raw - correction` to separate players who tie at 0 or 1. The method assumes that scouts see similar players: one who's only sent to the best will look lenient.
+Results are Decimals with nine places, which `F64(x)` converts. A pooled grade also has its `raw` mean and its `correction`, so rank by `raw - correction` to separate players who tie at 0 or 1. The default method assumes that scouts see similar players: one who's only sent to the best will look lenient.
 
 An optimized build loads and calibrates 500,000 reports of four fields in about 2 seconds and 170 MB. A development build is slow beyond about 50,000.
+
+## Calibrating on shared players
+Choose this method when scouts cover areas of uneven strength, and some of their players are also seen by another scout. It judges each scout only on those. Keep the default when scouts see similar players, or seldom the same ones, since a scout who shares nothing isn't corrected here.
+
+```stet
+import scouting/calibrator { Pool }
+
+data YouthForm { pace: Int where 0 <= it <= 100 }
+
+fn main() {
+  var pool = Pool.new()
+  for (scout, player, pace) in [
+    ("Ann", "Kai", 80), ("Ann", "Lou", 90), ("Ann", "Max", 70),
+    ("Bo", "Max", 70), ("Bo", "Ned", 20), ("Bo", "Oz", 30),
+  ] {
+    scout_id = pool.find_or_add_scout(scout)
+    player_id = pool.find_or_add_player(player)
+    _ = pool.add_report(scout_id, player_id, YouthForm { pace })
+  }
+
+  // Ann and Bo agree on Max, so neither is corrected. The default method gives Kai 0.725.
+  calibration = pool.calibrate_on_shared_players()
+  Console.print("{calibration.comparisons["Ann"].shared_players}") // 1
+  Console.print("{calibration.scouts["Ann"].leniency}")            // 0.000000000
+  Console.print("{calibration.players["Kai"]["pace"].corrected}")  // 0.800000000
+  Console.print("{calibration.circles}")                           // [["Ann", "Bo"]]
+}
+```
+
+A grade is *shared* if another scout rated the same player in the same field, on any form. A scout's own repeat reports don't make it shared.
+
+    peer grade     = the mean of the other scouts' grades for that player and field
+    shared_gap     = the mean of (grade - peer grade), over the scout's shared grades
+    shared_players = how many different players those grades are on
+    weight         = shared_players / (shared_players + prior_players)
+    estimate       = weight * shared_gap
+    leniency       = the estimate, held between 0 and (the scout's raw mean - the pool's mean)
+
+Those last two means still cover all grades, and players' grades are corrected as by the default method, whether they're shared or not. `comparisons` has each scout's `shared_players`, `shared_gap` and `estimate`, and `is_held`, which is true if the leniency differs from the estimate. A scout with no shared grade has no `shared_gap`, and a weight, an estimate and a leniency of 0.
+
+`circles` shows where a cross-checker is needed. Two scouts are in one circle if they rated the same player in the same field, or a chain of such pairs links them. A scout who has reports but shares nothing is a circle of one, and a scout with no reports is in none. Each circle's names are sorted. The largest circle comes first, and ties go by their first names.
+
+The method has two limits:
+- **A scout is only compared with direct peers.** Two lenient scouts who only overlap with each other aren't corrected. Even within a circle, a peer's own leniency isn't taken off first.
+- **A harsh scout who's sent to strong players may be held at 0,** because that scout's raw mean is still above the pool's. So may a lenient one who's sent to weak players. If the other scouts there are corrected, the area's grades shift one way, so check `is_held`.
+
+An optimized build calibrates 500,000 reports of four fields this way in 1 to 2 seconds, even if thousands of scouts saw one player.
 
 ## What's proved
 Grades:
@@ -88,13 +136,20 @@ The pool:
 - Removing a report, a scout or a player removes just that, with a scout's or a player's reports, and leaves all other scouts, players and reports as they were.
 - A scout's or a player's id never finds someone of another name, whichever pool made it. A report's id is matched by a 64-bit hash of what the report says. That this tells two reports apart is only tested, and it wouldn't stop someone who set out to forge a match.
 
-A calibration:
+A calibration, by either method:
 - It lists every scout and every player by name, and nobody else.
 - The pool's mean is that of all the grades in the pool. A scout's count and raw mean are those of the reports that the scout filed.
-- A weight and a leniency follow the formulas above, and both are 0 for a scout with no reports. A leniency lies between zero and the gap between the scout's raw mean and the pool's mean. With the same two means, fewer reports never bring a larger leniency or weight.
+- A weight and a leniency follow that method's formulas, and both are 0 for a scout with no reports. A leniency lies between zero and the gap between the scout's raw mean and the pool's mean.
+- By the default method, with the same two means, fewer reports never bring a larger leniency or weight.
 - A player has a grade for just the fields that the reports on that player rate. Its count, its raw mean and its correction come from just those ratings and their scouts' leniencies. `corrected` is `raw - correction`, kept within 0 to 1.
-- Means are right to the nearest billionth. Weights and leniencies are rounded toward zero.
+- Means are right to the nearest billionth. Weights, estimates and leniencies are rounded toward zero.
+
+On shared players:
+- A scout's shared players, shared gap and estimate follow the formulas, from the reports that are in the pool, and `is_held` is true just when the leniency differs from the estimate.
+- A scout whose every shared grade equals its peer grade isn't corrected.
+- With the same shared gap and the same two means, fewer shared players never bring a larger leniency or weight.
+- Every scout with a report is in exactly one circle, and nobody else is in any. Two scouts are in the same circle just when a chain of shared grades links them. The order of the circles and of their names, and that no circle is empty, are only tested.
 
 The proofs that take a form are checked for a sample form, and not for each of yours. All of them are about calls that return. That a mark lies within the range that was found for it is checked on every call, and that no call panics is only tested.
 
-The tests also compare whole calibrations with a plain model as reports come and go, and check that the order of the reports changes nothing. test/large.stet checks that known biases are recovered from a generated season.
+The tests also compare whole calibrations by each method with a plain model as reports come and go, and check that the order of the reports changes nothing. test/large.stet checks that known biases are recovered from a generated season. test/crowds.sh runs bench/crowds.stet, which checks the second method's answers and its time on the largest pools, and on a season with uneven areas.
