@@ -119,7 +119,7 @@ Those last two means still cover all grades, and players' grades are corrected a
 `circles` shows where a cross-checker is needed. Two scouts are in one circle if they rated the same player in the same field, or a chain of such pairs links them. A scout who has reports but shares nothing is a circle of one, and a scout with no reports is in none. Each circle's names are sorted. The largest circle comes first, and ties go by their first names.
 
 The method has two limits:
-- **A scout is only compared with direct peers.** Two lenient scouts who only overlap with each other aren't corrected. Even within a circle, a peer's own leniency isn't taken off first.
+- **A scout is only compared with direct peers.** Two equally lenient scouts who only overlap with each other aren't corrected. Even within a circle, a peer's own leniency isn't taken off first.
 - **A harsh scout who's sent to strong players may be held at 0,** because that scout's raw mean is still above the pool's. So may a lenient one who's sent to weak players. If the other scouts there are corrected, the area's grades shift one way, so check `is_held`.
 
 An optimized build calibrates 500,000 reports of four fields this way in 1 to 2 seconds, even if thousands of scouts saw one player.
