@@ -1,23 +1,27 @@
 # Notes
 
 ## Open questions
-None.
+- Should a report's id outlive a rename of its scout or its player? The ticket doesn't say. Today it doesn't, because the report then says something else, which rule 7 forbids an id to find. If it did, an id from a pool where Kia became Kai could remove a report on another Kia in a second pool.
 
 ## Rules that must always hold
 1. The lowest mark that a field allows, before any filter, is a 0, and the highest is a 1. A better mark never gets a worse grade. A *filter* is a condition on several fields, other than a range through them, or a type that picks out some of a form's reports. It declares no range.
 2. A field with no declared range is refused by name. Its range is never guessed, and it's never silently left out.
 3. By either method, a scout's correction lies between zero and the gap between that scout's raw mean and the pool's mean.
 4. By the default method, with the same gap, a scout with fewer reports is never corrected more. On shared players, with both gaps the same, a scout with fewer shared players is never corrected more.
-5. Each report belongs to exactly one scout and one player, who are both in the pool, whatever is added or removed.
+5. Each report belongs to exactly one scout and one player, who are both in the pool, whatever is added, removed or renamed.
 6. A report that's refused or removed has no effect on any grade.
 7. An id never finds a scout or a player of another name, or a report that says something else, even in another pool.
 8. On shared players, a scout whose every shared grade equals its peer grade isn't corrected, however strong or weak that scout's other players are.
 9. Every scout with a report is in exactly one circle.
+10. After a rename, a calibration by either method is exactly what it would be if the reports in the pool had been filed under the right name from the start.
+11. A rename that's refused changes nothing.
 
 ## Other rules
 - A field with several ranges, from its type, that type's parents or its record, uses the tightest ends.
 - An end that the field doesn't allow moves inward to the nearest mark that it does. So on whole numbers `0 < it < 11` is 1 to 10, and `1 <= it <= 10, it % 2 == 0` is 2 to 10. If there's no such mark within 100,000 values of the end, the field is refused, as half stars are under `0.0 < it <= 5.0, it % 0.5 == 0.0` on an F64. The written ends stay if they already grade those marks as 0 and 1, as on an open range of F64s.
 - Names are compared exactly, so "Ann" and "ann" are two scouts. Two players who share a name need different keys, such as registration numbers.
+- A scout may take a name that a player has, and the other way round. They stay separate.
+- The order of a calibration's maps means nothing, as with `==` on any Map. Joining two entries may change it, as removing one does.
 - A scout may report on a player more than once, and each report counts.
 - A scout's raw mean and the pool's mean are over single grades, so a longer form counts for more in them. The same goes for a shared gap.
 - A weight only shrinks a scout's own correction. Every report on a player counts the same in a pooled grade, and in a peer grade.
