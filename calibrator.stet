@@ -2,7 +2,7 @@
 
 pub module
 
-part calibration, circles, formulas, ids, peer_formulas, peers, proofs/peers
+part calibration, circles, formulas, ids, peer_formulas, peers, renaming, proofs/peers
 
 import fnv
 import graph { UnionFind }

@@ -15,6 +15,13 @@ pub fn file(edit pool: Pool, scout: Str, player: Str, form: any calibrator.Form)
   pool.add_report(scout_id, player_id, form)
 }
 
+// Files a report on pace, from 0 to 100, for each scout, player and mark.
+pub fn paces(marks: [(Str, Str, Int)]) -> Pool {
+  var pool = Pool.new()
+  for (scout, player, pace) in marks { _ = file(edit pool, scout, player, Youth { pace }) }
+  pool
+}
+
 fn is_odd(mark: Int) -> Bool { mark % 2 != 0 }
 type Odd = Scouting where is_odd(it)
 

@@ -1,13 +1,6 @@
 // Calibrating on shared players.
 import calibrator { Offset, PeerComparison, Pool, PooledGrade, ScoutEstimate, SharedCalibration }
-import ./samples { Scouting, Youth, file }
-
-// Files a report on pace, from 0 to 100, for each scout, player and mark.
-fn paces(marks: [(Str, Str, Int)]) -> Pool {
-  var pool = Pool.new()
-  for (scout, player, pace) in marks { _ = file(edit pool, scout, player, Youth { pace }) }
-  pool
-}
+import ./samples { Scouting, Youth, file, paces }
 
 // Returns a scout's shared players, weight, shared gap, estimate and leniency, and whether the
 // scout was held.

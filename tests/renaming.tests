@@ -1,0 +1,110 @@
+// Correcting a misspelt name.
+import calibrator { BadRename, PlayerId, Pool }
+import ./samples { Scouting, Youth, file, paces }
+
+fn player(pool: Pool, name: Str) -> PlayerId {
+  pool.find_player(name) else panic("{name} is in the pool")
+}
+
+// Returns how many reports rate a player's pace, and their raw mean.
+fn pace_of(pool: Pool, name: Str) -> (Int, calibrator.Grade) {
+  grade = pool.calibrate().players[name]["pace"]
+  (grade.reports, grade.raw)
+}
+
+test "a player takes a new spelling, with the reports" {
+  var pool = paces([("Ann", "Kia", 80), ("Bo", "Lou", 40)])
+  kai = pool.rename_player(player(pool, "Kia"), "Kai")
+  expect pool.find_player("Kia") is none and pool.find_player("Kai") == kai
+
+  found = pool.calibrate(prior_reports: 1)
+  expect found.players.keys() == ["Kai", "Lou"]
+  expect found.scouts["Ann"].leniency == 0.1
+  expect found.players["Kai"]["pace"].raw == 0.8 and found.players["Kai"]["pace"].corrected == 0.7
+}
+
+data Sprint { pace: Scouting }
+
+test "two players become one, and their scouts become peers" {
+  var pool = Pool.new()
+  _ = file(edit pool, "Ann", "K. Mensah", Sprint { pace: 68 })
+  _ = file(edit pool, "Bo", "Kai", Youth { pace: 60 })
+  expect pool.calibrate_on_shared_players().circles == [["Ann"], ["Bo"]]
+
+  _ = pool.rename_player(player(pool, "K. Mensah"), "Kai")
+  found = pool.calibrate_on_shared_players(prior_players: 1)
+  expect found.players.keys() == ["Kai"] and pace_of(pool, "Kai") == (2, 0.7)
+  expect found.circles == [["Ann", "Bo"]]
+  expect found.comparisons["Ann"].shared_gap == 0.2 and found.comparisons["Bo"].shared_gap == -0.2
+  expect found.scouts["Ann"].leniency == 0.1 and found.scouts["Bo"].leniency == -0.1
+  expect found.comparisons.all((_, comparison) => not comparison.is_held)
+}
+
+test "reports that now say the same both count, and go with their player" {
+  var pool = paces([("Ann", "Kai", 80), ("Ann", "Kia", 80), ("Bo", "Kai", 20)])
+  _ = pool.rename_player(player(pool, "Kia"), "Kai")
+  expect pace_of(pool, "Kai") == (3, 0.6)
+
+  expect pool.remove_player(player(pool, "Kai"))
+  found = pool.calibrate()
+  expect found.players.is_empty() and found.pool_mean is none
+  expect found.scouts.map((name, scout) => "{name} {scout.reports}") == ["Ann 0", "Bo 0"]
+}
+
+test "a player's old name is free for someone new" {
+  var pool = paces([("Ann", "Kia", 80)])
+  _ = pool.rename_player(player(pool, "Kia"), "Kai")
+  _ = file(edit pool, "Bo", "Kia", Youth { pace: 30 })
+  expect pace_of(pool, "Kai") == (1, 0.8) and pace_of(pool, "Kia") == (1, 0.3)
+}
+
+test "a renamed player is ready for more reports, but not by the old id" {
+  var pool = paces([("Ann", "Kia", 80), ("Ann", "Kai", 60)])
+  (ann, kia) = (pool.find_or_add_scout("Ann"), player(pool, "Kia"))
+  renamed = pool.rename_player(kia, each("Kai", "kai"))
+  _ = pool.find_or_add_player("Kia")
+
+  expect pool.add_report(ann, renamed, Youth { pace: 10 }) succeeds
+  expect pool.add_report(ann, kia, Youth { pace: 10 }) fails :unknown_player
+  expect pool.player_name(kia) is none and pool.reports_on(kia).is_empty()
+  expect pace_of(pool, renamed.name) == if renamed.name == "Kai" { (3, 0.5) } else { (2, 0.45) }
+}
+
+test "a player who's joined keeps the same id, and only the reports that moved get new ones" {
+  var pool = Pool.new()
+  first = file(edit pool, "Ann", "Kia", Youth { pace: 10 })
+  kept = file(edit pool, "Ann", "Kai", Youth { pace: 20 })
+  _ = file(edit pool, "Bo", "Kia", Youth { pace: 30 })
+  kai = player(pool, "Kai")
+
+  expect pool.rename_player(player(pool, "Kia"), "Kai") == kai
+  expect not pool.has_report(first)
+  reports = pool.reports_on(kai)
+  expect reports[0] == kept
+  expect reports.filter_map(report => pool.ratings_of(report)).map(ratings => ratings[0].grade)
+    == [0.2, 0.1, 0.3]
+  expect pool.remove_report(reports[1])
+  expect pace_of(pool, "Kai") == (2, 0.25)
+}
+
+test "a report's id isn't taken for one on the old name in another pool" {
+  var ours = paces([("Ann", "Kia", 80)]), theirs = Pool.new()
+  on_kia = file(edit theirs, "Ann", "Kia", Youth { pace: 80 })
+  on_kai = ours.reports_on(ours.rename_player(player(ours, "Kia"), "Kai"))[0]
+  expect not ours.remove_report(on_kia)
+  expect not theirs.remove_report(on_kai)
+}
+
+test "renaming a player who was removed, renamed or in another pool is refused" {
+  var pool = paces([("Ann", "Kai", 80), ("Ann", "Lou", 60), ("Ann", "Mxa", 40)])
+  (removed, renamed) = (player(pool, "Lou"), player(pool, "Mxa"))
+  foreign = player(paces([("Ann", "Ned", 80)]), "Ned")
+  _ = pool.remove_player(removed)
+  _ = pool.rename_player(renamed, "Max")
+  before = pool.calibrate()
+
+  stranger = each(removed, renamed, foreign)
+  expect pool.rename_player(stranger, each("Kai", "Oz", stranger.name)) fails :unknown_player
+  expect pool.calibrate() == before
+  expect "{BadRename.unknown_player}" == "the player to rename isn't in the pool"
+}
