@@ -2,14 +2,32 @@
 
 part of calibrator
 
-pub type BadRename = unknown_player
+pub type BadRename = unknown_scout | unknown_player
 
 BadRename is Shown {
   fn text(self) -> Text {
     match self {
+      :unknown_scout => "the scout to rename isn't in the pool"
       :unknown_player => "the player to rename isn't in the pool"
     }
   }
+}
+
+// Gives a scout the right name, and returns the scout of that name. If another scout has it, the
+// two become one, which can't be undone. Ids that were given out under the old name find nothing,
+// and that includes those of the scout's reports.
+pub fn Pool.rename_scout(edit self, scout: ScoutId, name: Str) -> ScoutId fails BadRename {
+  if not @has_scout(scout) { fail :unknown_scout }
+  if name == scout.name { return scout }
+
+  renamed = @find_or_add_scout(name)
+  for report in copy @authors.members_of(scout.key) {
+    @authors.put(renamed.key, report)
+    @renew_fingerprint(report)
+  }
+
+  _ = @scouts.remove(scout.key)
+  renamed
 }
 
 // Gives a player the right name, and returns the player of that name. If another player has it, the

@@ -1,6 +1,10 @@
 // Correcting a misspelt name.
-import calibrator { BadRename, PlayerId, Pool }
+import calibrator { BadRename, PlayerId, Pool, ScoutId }
 import ./samples { Scouting, Youth, file, paces }
+
+fn scout(pool: Pool, name: Str) -> ScoutId {
+  pool.find_scout(name) else panic("{name} is in the pool")
+}
 
 fn player(pool: Pool, name: Str) -> PlayerId {
   pool.find_player(name) else panic("{name} is in the pool")
@@ -10,6 +14,10 @@ fn player(pool: Pool, name: Str) -> PlayerId {
 fn pace_of(pool: Pool, name: Str) -> (Int, calibrator.Grade) {
   grade = pool.calibrate().players[name]["pace"]
   (grade.reports, grade.raw)
+}
+
+fn reports_filed(pool: Pool) -> Map<Text, Size> {
+  Map.of_pairs(pool.calibrate().scouts.map((name, estimate) => (name, estimate.reports)))
 }
 
 test "a player takes a new spelling, with the reports" {
@@ -48,7 +56,7 @@ test "reports that now say the same both count, and go with their player" {
   expect pool.remove_player(player(pool, "Kai"))
   found = pool.calibrate()
   expect found.players.is_empty() and found.pool_mean is none
-  expect found.scouts.map((name, scout) => "{name} {scout.reports}") == ["Ann 0", "Bo 0"]
+  expect reports_filed(pool) == Map.of_pairs([("Ann", 0), ("Bo", 0)])
 }
 
 test "a player's old name is free for someone new" {
@@ -60,7 +68,7 @@ test "a player's old name is free for someone new" {
 
 test "a renamed player is ready for more reports, but not by the old id" {
   var pool = paces([("Ann", "Kia", 80), ("Ann", "Kai", 60)])
-  (ann, kia) = (pool.find_or_add_scout("Ann"), player(pool, "Kia"))
+  (ann, kia) = (scout(pool, "Ann"), player(pool, "Kia"))
   renamed = pool.rename_player(kia, each("Kai", "kai"))
   _ = pool.find_or_add_player("Kia")
 
@@ -107,4 +115,60 @@ test "renaming a player who was removed, renamed or in another pool is refused" 
   expect pool.rename_player(stranger, each("Kai", "Oz", stranger.name)) fails :unknown_player
   expect pool.calibrate() == before
   expect "{BadRename.unknown_player}" == "the player to rename isn't in the pool"
+}
+
+test "two scouts become one, who isn't her own peer" {
+  var pool = paces([("Ann", "Kai", 90), ("Anne", "Kai", 70), ("Bo", "Lou", 20)])
+  expect pool.calibrate_on_shared_players().comparisons[each("Ann", "Anne")].shared_players == 1
+
+  ann = scout(pool, "Ann")
+  expect pool.rename_scout(scout(pool, "Anne"), "Ann") == ann
+  on_shared = pool.calibrate_on_shared_players()
+  expect on_shared.scouts["Ann"].reports == 2 and on_shared.scouts["Ann"].raw_mean == 0.8
+  expect on_shared.comparisons["Ann"].shared_players == 0
+  expect on_shared.circles == [["Ann"], ["Bo"]]
+
+  found = pool.calibrate(prior_reports: 2)
+  expect found.scouts["Ann"].weight == 0.5 and found.scouts["Ann"].leniency == 0.1
+  expect found.players["Kai"]["pace"].corrected == 0.7
+}
+
+test "a scout may take a player's name, and taking one's own changes nothing" {
+  var pool = paces([("Joe", "Jo", 50)])
+  jo = pool.rename_scout(scout(pool, "Joe"), "Jo")
+  reports = pool.reports_by(jo)
+  namesake = player(pool, "Jo")
+  expect pool.rename_scout(jo, "Jo") == jo
+  expect pool.rename_player(namesake, "Jo") == namesake
+
+  expect pool.reports_by(jo) == reports
+  expect reports_filed(pool) == Map.of_pairs([("Jo", 1)])
+  expect pool.calibrate().players.keys() == ["Jo"] and pace_of(pool, "Jo") == (1, 0.5)
+}
+
+test "a scout with no reports can be renamed, and one who was removed can't" {
+  var pool = paces([("Ann", "Kai", 80)])
+  cy = pool.find_or_add_scout("Cy")
+  di = pool.find_or_add_scout("Di")
+  _ = pool.remove_scout(cy)
+  expect pool.rename_scout(cy, "Ann") fails :unknown_scout
+  expect pool.rename_scout(cy, "Ed") fails :unknown_scout
+  expect pool.rename_scout(cy, "Cy") fails :unknown_scout
+  expect pool.rename_scout(di, "Dee") succeeds
+  expect reports_filed(pool) == Map.of_pairs([("Ann", 1), ("Dee", 0)])
+  expect "{BadRename.unknown_scout}" == "the scout to rename isn't in the pool"
+}
+
+test "a renamed scout is ready for more reports, and the old name's ids find nothing" {
+  var pool = Pool.new()
+  report = file(edit pool, "Anne", "Kai", Youth { pace: 80 })
+  (anne, kai) = (scout(pool, "Anne"), player(pool, "Kai"))
+  ann = pool.rename_scout(anne, "Ann")
+  _ = pool.find_or_add_scout("Anne")
+
+  expect not pool.has_report(report)
+  expect pool.add_report(ann, kai, Youth { pace: 10 }) succeeds
+  expect pool.add_report(anne, kai, Youth { pace: 10 }) fails :unknown_scout
+  expect pool.rename_scout(anne, "Bo") fails :unknown_scout
+  expect reports_filed(pool) == Map.of_pairs([("Ann", 2), ("Anne", 0)])
 }
