@@ -1,7 +1,7 @@
 // Compares the package with a plain list of marks, worked out in floats from the formulas in
 // README.md. The model calls nothing of the package's.
 import calibrator { BadField, Calibration, Fraction, Pool, ReportId }
-import ./samples { College, OutOfTen, Percent, Pro, Scouting, Youth, file }
+import ./samples { College, OutOfTen, Percent, Pro, Scouting, Youth, file, id_changes }
 
 // With so few names, steps often meet the same scout or player.
 type Scout = ann | bo | cy
@@ -10,7 +10,13 @@ type Player = kai | lou | max
 type Filled = pro(Scouting, Scouting) | college(OutOfTen, OutOfTen) | youth(Percent, Percent?)
 data Filing { scout: Scout, player: Player, filled: Filled }
 
-type Step = add(List<Filing>) | remove_report(u8) | remove_scout(Scout) | remove_player(Player)
+type Step =
+  | add(List<Filing>)
+  | remove_report(u8)
+  | remove_scout(Scout)
+  | remove_player(Player)
+  | rename_scout(Scout, Scout)
+  | rename_player(Player, Player)
 
 fn Filing.add_to(self, edit pool: Pool) -> ReportId {
   (scout, player) = (@scout.name, @player.name)
@@ -119,6 +125,30 @@ test "a pool agrees with a plain list, as reports come and go" (steps: Steps, pr
         filed.retain((_, filing) => filing.player != player)
         players.retain(name => name != player.name)
       }
+      :rename_scout(wrong, right) => if pool.find_scout(wrong.name) is some(id) {
+        reports = pool.reports_by(id)
+        renamed = pool.rename_scout(id, right.name)
+        for (before, after) in id_changes(reports, pool.reports_by(renamed)) {
+          filing = filed.swap_remove(before) else panic("it was filed")
+          filed[after] = Filing { ..filing, scout: right }
+          issued.push(after)
+        }
+
+        scouts.retain(name => name != wrong.name)
+        scouts.add(right.name)
+      }
+      :rename_player(wrong, right) => if pool.find_player(wrong.name) is some(id) {
+        reports = pool.reports_on(id)
+        renamed = pool.rename_player(id, right.name)
+        for (before, after) in id_changes(reports, pool.reports_on(renamed)) {
+          filing = filed.swap_remove(before) else panic("it was filed")
+          filed[after] = Filing { ..filing, player: right }
+          issued.push(after)
+        }
+
+        players.retain(name => name != wrong.name)
+        players.add(right.name)
+      }
     }
 
     for id in issued { expect pool.has_report(id) == filed.has(id) }
@@ -141,6 +171,46 @@ test "the order that reports arrive in changes nothing" (filings: List<Filing>) 
   for filing in filings.reversed() { _ = filing.add_to(edit backward) }
   expect forward.calibrate() == backward.calibrate()
   expect forward.calibrate_on_shared_players() == backward.calibrate_on_shared_players()
+}
+
+type Rename = scout(Scout, Scout) | player(Player, Player)
+
+fn Rename.apply_to(self, edit pool: Pool) {
+  match self {
+    :scout(wrong, right) => if pool.find_scout(wrong.name) is some(id) {
+      _ = pool.rename_scout(id, right.name)
+    }
+    :player(wrong, right) => if pool.find_player(wrong.name) is some(id) {
+      _ = pool.rename_player(id, right.name)
+    }
+  }
+}
+
+fn Rename.corrected(self, filing: Filing) -> Filing {
+  match self {
+    :scout(wrong, right) if filing.scout == wrong => Filing { ..filing, scout: right }
+    :player(wrong, right) if filing.player == wrong => Filing { ..filing, player: right }
+    else => filing
+  }
+}
+
+type Rounds = List<(List<Filing>, Rename)> where it.size <= 6
+
+test "after a rename, the grades are exactly as if the right name had been used from the start" (
+  rounds: Rounds,
+  prior: u8,
+) {
+  var pool = Pool.new(), history = List<Filing>()
+  for (filings, rename) in rounds {
+    for filing in filings { _ = filing.add_to(edit pool) }
+    rename.apply_to(edit pool)
+
+    history = (history + filings).map(filing => rename.corrected(filing))
+    var plain = Pool.new()
+    for filing in history { _ = filing.add_to(edit plain) }
+    expect pool.calibrate(prior) == plain.calibrate(prior)
+    expect pool.calibrate_on_shared_players(prior) == plain.calibrate_on_shared_players(prior)
+  }
 }
 
 data Unranged { pace: Scouting, grit: Int }

@@ -22,6 +22,13 @@ pub fn paces(marks: [(Str, Str, Int)]) -> Pool {
   pool
 }
 
+// Pairs each report's id from before a rename with its id afterwards. The reports that move keep
+// their order, and come last.
+pub fn id_changes(before: [ReportId], after: [ReportId]) -> List<(ReportId, ReportId)> {
+  moved = after[after.size - before.size..]
+  List.filled_by(before.size, at => (before[at], moved[at]))
+}
+
 fn is_odd(mark: Int) -> Bool { mark % 2 != 0 }
 type Odd = Scouting where is_odd(it)
 

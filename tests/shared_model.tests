@@ -1,7 +1,7 @@
 // Compares calibrating on shared players with a plain list of grades, which is searched afresh for
 // every figure. The model is exact, in billionths, and calls nothing of the package's.
 import calibrator { Pool, ReportId, SharedCalibration }
-import ./samples { Percent, Youth, file }
+import ./samples { Percent, Youth, file, id_changes }
 
 // There are enough names for several circles. They're out of order, so that sorting matters.
 type Scout = flo | bo | ed | ann | di | cy
@@ -125,7 +125,15 @@ fn expect_players(found: SharedCalibration, filings: [Filing], prior: Int) {
 }
 
 type Filings = List<Filing> where it.size <= 6
-type Step = add(Filings) | remove_report(u8) | remove_scout(Scout) | remove_player(Player)
+
+type Step =
+  | add(Filings)
+  | remove_report(u8)
+  | remove_scout(Scout)
+  | remove_player(Player)
+  | rename_scout(Scout, Scout)
+  | rename_player(Player, Player)
+
 type Steps = List<Step> where it.size <= 12
 
 test "a pool agrees with a plain list on shared players, as reports come and go" (
@@ -148,6 +156,22 @@ test "a pool agrees with a plain list on shared players, as reports come and go"
       :remove_player(player) => {
         if pool.find_player(player.name) is some(id) { expect pool.remove_player(id) }
         filed.retain((_, filing) => filing.player != player)
+      }
+      :rename_scout(wrong, right) => if pool.find_scout(wrong.name) is some(id) {
+        reports = pool.reports_by(id)
+        renamed = pool.rename_scout(id, right.name)
+        for (before, after) in id_changes(reports, pool.reports_by(renamed)) {
+          filing = filed.swap_remove(before) else panic("it was filed")
+          filed[after] = Filing { ..filing, scout: right }
+        }
+      }
+      :rename_player(wrong, right) => if pool.find_player(wrong.name) is some(id) {
+        reports = pool.reports_on(id)
+        renamed = pool.rename_player(id, right.name)
+        for (before, after) in id_changes(reports, pool.reports_on(renamed)) {
+          filing = filed.swap_remove(before) else panic("it was filed")
+          filed[after] = Filing { ..filing, player: right }
+        }
       }
     }
 
