@@ -1,0 +1,72 @@
+// Cleans the names in the largest pools, and panics if an answer is wrong or slow.
+import calibrator { Pool }
+
+data Sprint { pace: Int where 0 <= it <= 100 }
+
+fn file(edit pool: Pool, scout: Str, player: Str) {
+  scout_id = pool.find_or_add_scout(scout)
+  player_id = pool.find_or_add_player(player)
+  _ = pool.add_report(scout_id, player_id, Sprint { pace: 50 })
+}
+
+fn rename_scout(edit pool: Pool, wrong: Str, right: Str) {
+  _ = pool.rename_scout(pool.find_scout(wrong) else panic("{wrong} has filed"), right)
+}
+
+fn rename_player(edit pool: Pool, wrong: Str, right: Str) {
+  _ = pool.rename_player(pool.find_player(wrong) else panic("{wrong} was seen"), right)
+}
+
+fn check(what: Str, is_right: Bool) {
+  if not is_right { panic("it's not true that {what}") }
+}
+
+// Each of these jobs takes under a second. Visiting the whole pool for each name would take
+// minutes.
+fn check_time(what: Str, start: MonotonicTime) {
+  elapsed = Clock.monotonic() - start
+  Console.print("{what}: {elapsed}")
+  check("{what} takes seconds", elapsed < 20s)
+}
+
+fn a_seasons_names() {
+  var pool = Pool.new()
+  for report in 0..500_000 { file(edit pool, "Ann", "p{report / 25}") }
+
+  start = Clock.monotonic()
+  for odd in 1..20_000 by 2 { rename_player(edit pool, "p{odd}", "p{odd - 1}") }
+  check_time("joining 10,000 pairs of players", start)
+
+  found = pool.calibrate()
+  check("there are 10,000 players", found.players.size == 10_000)
+  for even in 0..20_000 by 2 {
+    check("p{even} has 50 reports", found.players["p{even}"]["pace"].reports == 50)
+  }
+
+  check("Ann has every report", found.scouts["Ann"].reports == 500_000)
+}
+
+fn every_name_wrong() {
+  var pool = Pool.new()
+  for number in 0..500_000 { file(edit pool, "scuot {number}", "palyer {number}") }
+
+  start = Clock.monotonic()
+  for number in 0..500_000 {
+    rename_scout(edit pool, "scuot {number}", "Anne")
+    rename_player(edit pool, "palyer {number}", "player {number}")
+  }
+
+  rename_scout(edit pool, "Anne", "Ann")
+  check_time("joining 500,000 scouts, and renaming 500,000 players", start)
+
+  found = pool.calibrate()
+  check("Ann is the only scout", found.scouts.keys() == ["Ann"])
+  check("Ann has every report", found.scouts["Ann"].reports == 500_000)
+  check("no player is lost", found.players.size == 500_000)
+  check("every name is right", found.players.all((name, _) => name.starts_with("player ")))
+}
+
+fn main() {
+  a_seasons_names()
+  every_name_wrong()
+}
