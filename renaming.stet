@@ -17,16 +17,46 @@ BadRename is Shown {
 // two become one, which can't be undone. Ids that were given out under the old name find nothing,
 // and that includes those of the scout's reports.
 pub fn Pool.rename_scout(edit self, scout: ScoutId, name: Str) -> ScoutId fails BadRename {
+  claim succeeds == (old self).has_scout(scout)
+  claim if fails or name == scout.name { identical(self, old self) }
+  claim if succeeds { @scout_name(result) == name and @find_scout(name) == result }
+  claim if succeeds and (old self).find_scout(name) is some(known) { result == known }
+  claim if succeeds and name != scout.name { @find_scout(scout.name) is none }
+  claim every other: Text {
+    other == name or other == scout.name or @find_scout(other) == (old self).find_scout(other)
+  }
+
+  claim identical(@players, old @players)
+  claim every key: Id<Report> {
+    if succeeds and name != scout.name and (old @authors).owner_of(key) == scout.key {
+      @is_refiled(key, result.key, (old @subjects).owner_of(key), old self)
+    } else {
+      @keeps(key, old self)
+    }
+  }
+
   if not @has_scout(scout) { fail :unknown_scout }
   if name == scout.name { return scout }
 
   renamed = @find_or_add_scout(name)
-  for report in copy @authors.members_of(scout.key) {
+  spec before = self
+  reports = copy @authors.members_of(scout.key)
+  for at, report in reports {
+    invariant identical(@scouts, before.scouts) and identical(@players, before.players)
+    invariant every key: Id<Report> {
+      if reports[..at].has(key) {
+        @is_refiled(key, renamed.key, before.subjects.owner_of(key), before)
+      } else {
+        @keeps(key, before)
+      }
+    }
+
     @authors.put(renamed.key, report)
     @renew_fingerprint(report)
   }
 
   _ = @scouts.remove(scout.key)
+  proof others_keep_their_names(@scouts, old @scouts, scout.key)
   renamed
 }
 
@@ -34,16 +64,49 @@ pub fn Pool.rename_scout(edit self, scout: ScoutId, name: Str) -> ScoutId fails 
 // two become one, which can't be undone. Ids that were given out under the old name find nothing,
 // and that includes those of the player's reports.
 pub fn Pool.rename_player(edit self, player: PlayerId, name: Str) -> PlayerId fails BadRename {
+  claim succeeds == (old self).has_player(player)
+  claim if fails or name == player.name { identical(self, old self) }
+  claim if succeeds {
+    @player_name(result) == name and @find_player(name) == result
+  }
+
+  claim if succeeds and (old self).find_player(name) is some(known) { result == known }
+  claim if succeeds and name != player.name { @find_player(player.name) is none }
+  claim every other: Text {
+    other == name or other == player.name or @find_player(other) == (old self).find_player(other)
+  }
+
+  claim identical(@scouts, old @scouts)
+  claim every key: Id<Report> {
+    if succeeds and name != player.name and (old @subjects).owner_of(key) == player.key {
+      @is_refiled(key, (old @authors).owner_of(key), result.key, old self)
+    } else {
+      @keeps(key, old self)
+    }
+  }
+
   if not @has_player(player) { fail :unknown_player }
   if name == player.name { return player }
 
   renamed = @find_or_add_player(name)
-  for report in copy @subjects.members_of(player.key) {
+  spec before = self
+  reports = copy @subjects.members_of(player.key)
+  for at, report in reports {
+    invariant identical(@scouts, before.scouts) and identical(@players, before.players)
+    invariant every key: Id<Report> {
+      if reports[..at].has(key) {
+        @is_refiled(key, before.authors.owner_of(key), renamed.key, before)
+      } else {
+        @keeps(key, before)
+      }
+    }
+
     @subjects.put(renamed.key, report)
     @renew_fingerprint(report)
   }
 
   _ = @players.remove(player.key)
+  proof others_keep_their_names(@players, old @players, player.key)
   renamed
 }
 
@@ -56,4 +119,43 @@ fn Pool.renew_fingerprint(edit self, report: Id<Report>) {
   edit filed = @reports.at(report)
   filed.fingerprint =
     fingerprint_of(@scouts.name_of(scout), @players.name_of(player), filed.ratings)
+}
+
+// Says that a report from an earlier pool is as if it had been filed by this scout on this player.
+spec fn Pool.is_refiled(
+  self,
+  key: Id<Report>,
+  scout: Id<Scout>?,
+  player: Id<Player>?,
+  earlier: Pool,
+) -> Bool {
+  @reports.get(key) is some(report)
+    and identical(report.ratings[..], earlier.ratings_at(key))
+    and @authors.owner_of(key) == scout
+    and @subjects.owner_of(key) == player
+    and scout is some(author)
+    and player is some(subject)
+    and report.fingerprint
+      == fingerprint_of(@scouts.name_of(author), @players.name_of(subject), report.ratings)
+}
+
+proof fn others_keep_their_names<T>(
+  now: NamedIdMap<Text, T>,
+  earlier: NamedIdMap<Text, T>,
+  gone: Id<T>,
+) {
+  require every name: Text {
+    if earlier.find(name) is some(key) and key != gone { now.find(name) == key }
+  }
+
+  claim every key: Id<T> {
+    if earlier.has(key) and key != gone {
+      now.has(key) and now.name_of(key) == earlier.name_of(key)
+    }
+  } by {
+    if earlier.has(key) and key != gone {
+      name_finds(earlier, key)
+      name_finds(now, key)
+    }
+  }
 }
