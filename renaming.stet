@@ -153,9 +153,6 @@ proof fn others_keep_their_names<T>(
       now.has(key) and now.name_of(key) == earlier.name_of(key)
     }
   } by {
-    if earlier.has(key) and key != gone {
-      name_finds(earlier, key)
-      name_finds(now, key)
-    }
+    if earlier.has(key) and key != gone { name_finds(earlier, key) }
   }
 }
