@@ -21,6 +21,7 @@
 - An end that the field doesn't allow moves inward to the nearest mark that it does. So on whole numbers `0 < it < 11` is 1 to 10, and `1 <= it <= 10, it % 2 == 0` is 2 to 10. If there's no such mark within 100,000 values of the end, the field is refused, as half stars are under `0.0 < it <= 5.0, it % 0.5 == 0.0` on an F64. The written ends stay if they already grade those marks as 0 and 1, as on an open range of F64s.
 - Names are compared exactly, so "Ann" and "ann" are two scouts. Two players who share a name need different keys, such as registration numbers.
 - A scout may take a name that a player has, and the other way round. They stay separate.
+- Reports that a rename moves keep their order, and come after any that the right name had. If a later rename makes a report say just what it first did, its first id finds it again. A scout's or a player's old id never works again.
 - The order of a calibration's maps means nothing, as with `==` on any Map. Joining two entries may change it, as removing one does.
 - A scout may report on a player more than once, and each report counts.
 - A scout's raw mean and the pool's mean are over single grades, so a longer form counts for more in them. The same goes for a shared gap.

@@ -61,11 +61,42 @@ To have a bad form stop the build, write `const youth_fields = calibrator.fields
 | `find_or_add_scout(name)`, `find_or_add_player(name)` | Returns the id for a name, adding it if it's new. `find_scout` and `find_player` only look. |
 | `add_report(scout, player, form)` | Files a report and returns its id. It fails with `BadField` for a bad form, and with `BadReport` if the scout or the player isn't in the pool, or every field is blank. |
 | `remove_report(id)`, `remove_scout(id)`, `remove_player(id)` | Removes one. A scout's or a player's reports go too. |
+| `rename_scout(id, name)`, `rename_player(id, name)` | [Corrects a name](#correcting-a-name), and returns the id for the right one. It fails with `BadRename` if the scout or the player isn't in the pool. |
 | `scout_of`, `player_of`, `ratings_of`, `has_report`, `reports_by`, `reports_on`, `scout_name`, `player_name` | Follows the links. |
 | `calibrate(prior_reports: 5)` | Returns `pool_mean`, `scouts` and `players`, for the reports that are in the pool now. This is the default method. |
 | `calibrate_on_shared_players(prior_players: 5)` | Returns the same three by [the second method](#calibrating-on-shared-players), with `comparisons` and `circles`. |
 
 An id from another pool is never taken for someone else. It's refused, as a removed one is, unless both pools happen to have given that id to the same name, or to a report that says the same. To be sure of finding someone in a second pool, look them up by the id's `name`.
+
+## Correcting a name
+A rename gives a scout or a player the right name, with all their reports. Calibrations are then as if that name had been used from the start, and the old name is free for someone new.
+
+If somebody has the right name already, the two become one, and every report of both counts. **Joining two entries can't be undone,** since the pool doesn't remember whose reports were whose. If you aren't sure, try it on a `copy` of the pool.
+
+```stet
+import scouting/calibrator { Pool }
+
+data YouthForm { pace: Int where 0 <= it <= 100 }
+
+fn main() {
+  var pool = Pool.new()
+  ann = pool.find_or_add_scout("Ann")
+  bo = pool.find_or_add_scout("Bo")
+  mensah = pool.find_or_add_player("K. Mensah")
+  kai = pool.find_or_add_player("Kai")
+  _ = pool.add_report(ann, mensah, YouthForm { pace: 80 })
+  _ = pool.add_report(bo, kai, YouthForm { pace: 60 })
+
+  renamed = pool.rename_player(mensah, "Kai")
+  Console.print("{pool.reports_on(renamed).size}")              // 2
+  Console.print("{pool.find_player("K. Mensah") is none}")      // true
+  Console.print("{pool.calibrate_on_shared_players().circles}") // [["Ann", "Bo"]]
+}
+```
+
+**Ids from under the old name stop working, including those of its reports.** Use the id that the rename returns, and get the reports' new ids from `reports_by` or `reports_on`. Every other id still works, such as `kai` and the id of Bo's report above. Renaming someone to the name that they already have changes nothing.
+
+A rename only visits the reports of the entry that's renamed. An optimized build joins 10,000 pairs of players, in a pool of 500,000 reports, in under a tenth of a second.
 
 ## How grades are worked out
     grade     = (mark - low) / (high - low)
@@ -134,6 +165,8 @@ The pool:
 - A report is accepted just when its form is usable, it has a mark, and its scout and its player are in the pool. It's linked to those two, and everything else stays as it was. A refused report changes nothing.
 - Adding a scout or a player leaves the others, and every report, as they were.
 - Removing a report, a scout or a player removes just that, with a scout's or a player's reports, and leaves all other scouts, players and reports as they were.
+- A rename is refused just when its scout or player isn't in the pool. Then it changes nothing, and nor does a rename to the same name.
+- Any other rename moves all of that entry's reports to the entry of the right name, with their ratings as they were, and the old name finds nobody. Whoever had the right name keeps their id, and all other scouts, players and reports stay as they were. Calibrations then follow the rules below. That they're exactly those of a pool that had the right name from the start is only tested.
 - A scout's or a player's id never finds someone of another name, whichever pool made it. A report's id is matched by a 64-bit hash of what the report says. That this tells two reports apart is only tested, and it wouldn't stop someone who set out to forge a match.
 
 A calibration, by either method:
@@ -152,4 +185,4 @@ On shared players:
 
 The proofs that take a form are checked for a sample form, and not for each of yours. All of them are about calls that return. That a mark lies within the range that was found for it is checked on every call, and that no call panics is only tested.
 
-The tests also compare whole calibrations by each method with a plain model as reports come and go, and check that the order of the reports changes nothing. test/large.stet checks that known biases are recovered from a generated season. test/crowds.sh runs bench/crowds.stet, which checks the second method's answers and its time on the largest pools, and on a season with uneven areas.
+The tests also compare whole calibrations by each method with a plain model as reports come and go and names change, and check that the order of the reports changes nothing. test/large.stet checks that known biases are recovered from a generated season. test/crowds.sh runs bench/crowds.stet, which checks the second method's answers and its time on the largest pools, and on a season with uneven areas. test/renames.sh runs bench/renames.stet, which checks the answers and the time of renaming in pools of 500,000 reports.
