@@ -157,32 +157,35 @@ An optimized build calibrates 500,000 reports of four fields this way in 1 to 2 
 
 ## What's proved
 Grades:
-- On any scale, the low end maps to 0 and the high end to 1, and a better mark never gets a worse grade.
-- A filed report has one rating for each mark that was given, under its own field's name and on its own field's scale. These proofs start from the fields and the marks that were found. Finding a field's range and its lowest and highest marks, refusing a field by name, and reading a mark as a float are only tested. So are the exact grades of marks between the ends.
+- The low end of the range that was found for a field maps to 0, and the high end to 1. A better mark never gets a worse grade, but the exact grades between the ends are only tested.
+- A filed report has one rating for each mark that was given, under its own field's name and by its own field's range.
+
+**Reading a form is only tested.** That covers finding each field's range, refusing a field by name, and reading a mark as a float. So it isn't proved that the range which was found is the one that you declared. `fields_of<YourForm>()` shows the ranges that will be used.
 
 The pool:
 - Every report has exactly one scout and one player, and both are in the pool.
-- A report is accepted just when its form is usable, it has a mark, and its scout and its player are in the pool. It's linked to those two, and everything else stays as it was. A refused report changes nothing.
+- A report is accepted just when no field of its form is refused, it has a mark, and its scout and its player are in the pool. It's linked to those two, and everything else stays as it was. A refused report changes nothing.
 - Adding a scout or a player leaves the others, and every report, as they were.
 - Removing a report, a scout or a player removes just that, with a scout's or a player's reports, and leaves all other scouts, players and reports as they were.
 - A rename is refused just when its scout or player isn't in the pool. Then it changes nothing, and nor does a rename to the same name.
-- Any other rename moves all of that entry's reports to the entry of the right name, with their ratings as they were, and the old name finds nobody. Whoever had the right name keeps their id, and all other scouts, players and reports stay as they were. Calibrations then follow the rules below. That they're exactly those of a pool that had the right name from the start is only tested.
+- Any other rename moves all of that entry's reports to the entry of the right name, with their ratings as they were, and the old name finds nobody. Whoever had the right name keeps their id, and all other scouts, players and reports stay as they were.
+- After a rename, calibrations follow the rules below. It's only tested that they're exactly what they'd be if the right name had been used from the start.
 - A scout's or a player's id never finds someone of another name, whichever pool made it. A report's id is matched by a 64-bit hash of what the report says. That this tells two reports apart is only tested, and it wouldn't stop someone who set out to forge a match.
 
 A calibration, by either method:
 - It lists every scout and every player by name, and nobody else.
 - The pool's mean is that of all the grades in the pool. A scout's count and raw mean are those of the reports that the scout filed.
 - A weight and a leniency follow that method's formulas, and both are 0 for a scout with no reports. A leniency lies between zero and the gap between the scout's raw mean and the pool's mean.
-- By the default method, with the same two means, fewer reports never bring a larger leniency or weight.
+- By the default method, with the same two means, fewer reports never bring a larger weight, or a leniency that's further from zero.
 - A player has a grade for just the fields that the reports on that player rate. Its count, its raw mean and its correction come from just those ratings and their scouts' leniencies. `corrected` is `raw - correction`, kept within 0 to 1.
 - Means are right to the nearest billionth. Weights, estimates and leniencies are rounded toward zero.
 
 On shared players:
 - A scout's shared players, shared gap and estimate follow the formulas, from the reports that are in the pool, and `is_held` is true just when the leniency differs from the estimate.
 - A scout whose every shared grade equals its peer grade isn't corrected.
-- With the same shared gap and the same two means, fewer shared players never bring a larger leniency or weight.
+- With the same shared gap and the same two means, fewer shared players never bring a larger weight, or a leniency that's further from zero.
 - Every scout with a report is in exactly one circle, and nobody else is in any. Two scouts are in the same circle just when a chain of shared grades links them. The order of the circles and of their names, and that no circle is empty, are only tested.
 
-The proofs that take a form are checked for a sample form, and not for each of yours. All of them are about calls that return. That a mark lies within the range that was found for it is checked on every call, and that no call panics is only tested.
+The proofs about filing a report are checked for a sample form, and not for each of yours. Every proof is about calls that return, and it's only tested that no call panics. Each mark is checked against its field's range as it's filed, and one outside it would panic.
 
 The tests also compare whole calibrations by each method with a plain model as reports come and go and names change, and check that the order of the reports changes nothing. test/large.stet checks that known biases are recovered from a generated season. test/crowds.sh runs bench/crowds.stet, which checks the second method's answers and its time on the largest pools, and on a season with uneven areas. test/renames.sh runs bench/renames.stet, which checks the answers and the time of renaming in pools of 500,000 reports.
