@@ -50,3 +50,71 @@ README.md or NOTES.md names each of these, but each could hurt a user.
 - **Holding a leniency shifts an area's grades.** Ann gives twenty stars 90, Bo gives them 70, and Cy gives twenty others 20. On shared players Bo is held at 0, and every star drops from 0.8 to 0.72. The ticket on renaming says that this stays.
 - **The default method marks down a scout who's sent to strong players.** In the same pool it gives the stars 0.64 and the others 0.52, from raw means of 0.8 and 0.2.
 - **Some ordinary float forms are refused.** F64s under `0.1 <= a <= b <= 9.9` are, though README.md only asks that a chain's ends be plain numbers. So are half stars under `0.0 < it <= 5.0, it % 0.5 == 0.0`. Both refusals name the field.
+
+## 2027-01-07, a second review, of f587924
+The code hasn't changed since the review above, so its three bugs are still open. This one looked elsewhere, from programs that add the package with `stet add`:
+- Forms in another module, with private, distinct and generic types, and two forms that share a name.
+- Ends that are constants of many kinds, comments and strings inside a condition, optional fields in a chain, swapped names, and fields called `size`, `it` or `try`.
+- 1,500 random forms of whole numbers and Decimals, with open and closed ends and steps spread over a type, its parent, the field and the record. Each got the lowest and highest marks that trying every value gave, or was refused where it allowed fewer than two.
+- Forms of up to 300 fields. The slowest took 5 seconds to build and run.
+- Reports read from CSV, `stet release` of a caller, a bad form in a constant, and the README's time and memory for 500,000 reports. All were as the README says.
+
+### Bugs
+All four are in how a form is declared or read.
+
+**1. An optional field in a chain doesn't get the chain's range, and its grades are wrong with no warning.**
+
+```stet
+type Percent = Int where 0 <= it <= 100
+
+data A { floor: Percent, ceiling: Percent? } where 20 <= floor <= (ceiling else floor) <= 80
+```
+
+- Right: both fields are graded from 20 to 80, or else `ceiling` is refused by name. README.md says that each field in a chain gets both ends, and the record allows no ceiling outside them. An optional can't be compared until it's unwrapped, so it needs the `else`.
+- Seen: `floor` is graded from 20 to 80 and `ceiling` from 0 to 100. A report with both at 80 has a floor of 1 and a ceiling of 0.8, and one with both at 20 has 0 and 0.2. If the condition were a filter, it would move no end of `floor` either.
+- With `(ceiling else 80)`, the form is refused by name.
+
+**2. Filing a top mark panics, if the high end is an F32 constant and the low end has the same digits.**
+
+```stet
+const top: F32 = 1.1
+
+data B { pace: F64 where -1.1 <= it <= top }
+```
+
+- Right: `B { pace: top }` is graded 1, or the field is refused by name, as NOTES.md allows. It is refused with `-1.0` or `-top` as the low end.
+- Seen: `fields_of` accepts the form, and `add_report` of `B { pace: top }` stops the program with "The call doesn't meet the function's `require` clause". So it does with the range on the record, and with 0.1 in place of 1.1. Few real forms will look like this.
+
+**3. A range whose ends are constants can be refused as "no declared range".**
+
+```stet
+data League { low: Int, high: Int }
+const pro = League { low: 20, high: 80 }
+
+data C { pace: Int where pro.low <= it <= pro.high }
+```
+
+- Right: it's graded from 20 to 80, since README.md says "Use plain numbers or constants". At the least, the refusal shouldn't say that a range is missing when it's there.
+- Seen: "C.pace has no declared range". The same goes for an F64 under `bottom <= it <= top` with `const top: F64 = 5.0` and `const bottom = -top`, though `-top <= it <= top` is accepted. It also goes for an end that's a constant worked out by a function, the size of a constant List, or a Decimal constant times a number.
+
+**4. The README's line for a form with a private field type doesn't build.**
+
+```stet
+// forms.stet
+import scouting/calibrator { Form }
+
+type Stars = distinct Int where 1 <= it <= 5
+pub data YouthForm { pace: Stars }
+YouthForm is Form
+
+pub fn best() -> YouthForm { YouthForm { pace: 5 } }
+```
+
+- Right: another module can file `forms.best()`. README.md says to "make that type `pub`, or write `YouthForm is Form` beside the record".
+- Seen: the build fails with `unmet-trait`, just as it does without the line, and for a private Decimal too. The error's advice is to write `pub Stars is scouting/calibrator.…`, which names no trait. It builds, and grades rightly, with `pub YouthForm is Form`.
+
+### For the owner to decide
+These follow from README.md or NOTES.md, and aren't in the list above, but each could hurt a user.
+- **Rounding alone can set `is_held`,** which the README tells analysts to check. On a 20 to 80 form, Ann gives five players 45, 50, 50, 55 and 60, and Bo gives them 40, 50, 50, 40 and 55. With the default prior, Ann's estimate and her gap from the pool's mean are both exactly 1/24, so nothing should be held. She's reported as held, with an estimate of 0.041666667 and a leniency of 0.041666666, and Bo isn't.
+- **A development build takes minutes to load a season.** That's the build that `stet run` makes. It filed 50,000 reports in 3 seconds, 100,000 in 8 and 500,000 in 209, and took 203 more to remove those. An optimized build did each in under a second. The README only says "slow beyond about 50,000".
+- **A range that's written as a record's `claim` is passed over, with no warning.** A percentage under `claim 20 <= @pace <= 80` is graded from 0 to 100. Only NOTES.md says so.
