@@ -1,8 +1,5 @@
 # Notes
 
-## Open questions
-- Should a report's id outlive a rename of its scout or its player? The ticket doesn't say. Today it doesn't, because the report then says something else, which rule 7 forbids an id to find. If it did, an id from a pool where Kia became Kai could remove a report on another Kia in a second pool.
-
 ## Rules that must always hold
 1. The lowest mark that a field allows, before any filter, is a 0, and the highest is a 1. A better mark never gets a worse grade. A *filter* is a condition on several fields, other than a range through them, or a type that picks out some of a form's reports. It declares no range.
 2. A field with no declared range is refused by name. Its range is never guessed, and it's never silently left out.
