@@ -1,15 +1,9 @@
 // The lowest mark that a field allows, before any filter, is a 0 and the highest is a 1, however
 // its range is written.
-import calibrator { BadField, Form, Grade, Pool, fields_of }
-import ./samples { Percent, Private, Scouting, file }
+import calibrator { BadField, Form, Grade, fields_of }
+import ./samples { Percent, Private, Scouting, grades }
 
 data One<T> { pace: T }
-
-fn grades<F: Form>(form: F) -> List<Grade> {
-  var pool = Pool.new()
-  report = file(edit pool, "Ann", "Kai", form)
-  (pool.ratings_of(report) else panic("it was filed")).map(rating => rating.grade)
-}
 
 // Tries each whole mark from -300 to 300 that makes a form.
 fn expect_spread_over<F: Form>(form_with: fn(Int) -> F?) {

@@ -1,5 +1,5 @@
 // The three forms that the spec describes, for the other tests to share.
-import calibrator { Pool, ReportId }
+import calibrator { Grade, Pool, ReportId }
 
 pub type Scouting = Int where 20 <= it <= 80
 pub type OutOfTen = Int where 1 <= it <= 10
@@ -13,6 +13,12 @@ pub fn file(edit pool: Pool, scout: Str, player: Str, form: any calibrator.Form)
   scout_id = pool.find_or_add_scout(scout)
   player_id = pool.find_or_add_player(player)
   pool.add_report(scout_id, player_id, form)
+}
+
+pub fn grades(form: any calibrator.Form) -> List<Grade> {
+  var pool = Pool.new()
+  report = file(edit pool, "Ann", "Kai", form)
+  (pool.ratings_of(report) else panic("it was filed")).map(rating => rating.grade)
 }
 
 // Files a report on pace, from 0 to 100, for each scout, player and mark.
