@@ -23,6 +23,7 @@ test limits_in {
   "1 <= it <= 9 and (it < 3 or it > 5)"    => "from 1, to 9, part"
   "1 <= it <= top and it != 4"             => "part, part"
   "it <= inf and it <= 0x10"               => "part, part"
+  "1 <= it and if it > 5 \{ it < 9 }"      => "from 1, part"
   "it + 1 <= 9 and 2 * 3 <= it"            => "part, part"
 }
 
@@ -99,7 +100,22 @@ table Unreadable | source: Str {
   scaled         | "2#*#$pace#<=#5"
   excluded       | "$pace#!=#0"
   counted        | "(every at in 0..$pace \{ at < 3 })"
+  branched       | "if $pace > 0 \{ $pace#%#2#==#0 }"
   printed        | "\"\{$pace}\"#!=#\"1\""
+}
+
+// The conditions in a branch's head and in its block needn't hold, whatever they say of a field.
+table Branch | source: Str {
+  plain      | "if HEAD \{ BODY }"
+  otherwise  | "if HEAD \{ BODY } else \{ BODY }"
+  chained    | "if HEAD \{ BODY } else if HEAD \{ BODY } else \{ true }"
+  either     | "if HEAD or HEAD \{ BODY }"
+  matched    | "match HEAD \{ true => BODY; false => true }"
+  nested     | "if if HEAD \{ BODY } and HEAD \{ BODY }"
+  indexed    | "if HEAD and flags[0] \{ BODY }"
+  built      | "if Pair \{ a: 1 } == pairs.One<Int> \{ a: 2 } and HEAD \{ BODY }"
+  quantified | "every a in 0..3, b in [1, 2] \{ BODY }"
+  searched   | "if any a in Level.all \{ BODY } and HEAD \{ BODY }"
 }
 
 type Condition =
@@ -108,6 +124,7 @@ type Condition =
   | between(Digit, Digit)
   | multiple_of(Step)
   | relation(Relation)
+  | branch(Branch, Digit)
   | unreadable(Unreadable)
 
 data Spelled { condition: Condition, is_tight: Bool, has_at: Bool }
@@ -119,6 +136,9 @@ fn Spelled.source(self) -> Text {
     :between(low, high) => "{low}#<=#$pace#<=#{high}"
     :multiple_of(step) => "$pace#%#{step}#==#0"
     :relation(relation) => relation.source
+    :branch(branch, end) => branch.source
+      .replace("HEAD", "$vision > 0 and $pace >= {end} and $vision < 9")
+      .replace("BODY", "$vision > 1 and $pace#<=#{end}")
     :unreadable(unreadable) => unreadable.source
   }
 
@@ -131,7 +151,7 @@ fn Condition.allows(self, mark: Int) -> Bool {
     :to(high) => mark <= high
     :between(low, high) => low <= mark <= high
     :multiple_of(step) => mark % step == 0
-    :relation(_) => true
+    :relation(_) | :branch(_, _) => true
     :unreadable(_) => panic("its field is refused")
   }
 }
@@ -158,6 +178,12 @@ test "a field's limits allow just what its record does, or it's refused" (all: C
   for mark in -12..=12 {
     expect limits.all(limit => limit.allows(mark)) == all.all(one => one.condition.allows(mark))
   }
+}
+
+test "nothing beside an `or` gives an end" (all: Conditions, is_first: Bool) {
+  joined = all.map(one => one.source()).join(" and ")
+  source = if is_first { "{joined} or vision == 0" } else { "vision == 0 or {joined}" }
+  expect pace_limits_in(source) == ""
 }
 
 table Middle | terms: Str {
