@@ -2,7 +2,7 @@
 // that's only a range, and just the source of any other, so those are read here.
 
 import type_parts { Range, Rule }
-import ./words { words_in }
+import ./words { word_for, words_in }
 
 pub type Limit =
   | low(End)
@@ -45,6 +45,9 @@ pub fn of_type(rules: [Rule]) -> List<Limit> {
 // A type can be asked which values it allows, but a record can't, so nothing may be passed over.
 // The exception is a condition between several fields, which is taken to limit none of them.
 pub fn of_field(field: Str, all_fields: [Str], rules: [Rule]) -> List<Limit>? {
+  name = word_for(field)
+  names = all_fields.map(other => word_for(other))
+
   var limits = List<Limit>()
   for rule in rules {
     words = words_in(rule.source)
@@ -55,8 +58,8 @@ pub fn of_field(field: Str, all_fields: [Str], rules: [Rule]) -> List<Limit>? {
 
     for condition in split_at_and(words) {
       for link in links_in(condition) {
-        if all_fields.all(name => link.words.has(name) == (name == field)) {
-          limits.extend(try read(link.words, field, link.is_written))
+        if names.all(other => link.words.has(other) == (other == name)) {
+          limits.extend(try read(link.words, name, link.is_written))
         }
       }
     }
@@ -73,7 +76,7 @@ data Link { words: List<Text>, is_written: Bool }
 fn links_in(condition: [Text]) -> List<Link> {
   outer = outer_positions(condition)
   signs = outer.filter(at => condition[at] is "<" | "<=" | ">" | ">=" | "==")
-  if signs.is_empty() or outer.any(at => condition[at] is "or" | "not" | "\{") {
+  if signs.is_empty() or outer.any(at => condition[at] is "or" | "not") {
     return [Link { words: copy condition, is_written: true }]
   }
 
@@ -154,14 +157,32 @@ fn split_at_and(words: [Text]) -> List<[Text]> {
 
   // allow(deep-input): it only goes as deep as a condition in the program's own source
   if outer.size == 2 and words[0] == "(" { return split_at_and(words[1..words.size - 1]) }
-  if outer.any(at => words[at] is "or" | "\{") { return [words] }
+  if outer.any(at => words[at] == "or") { return [words] }
 
   at = outer.first_where(at => words[at] == "and") else return [words]
   split_at_and(words[..at]) + split_at_and(words[at + 1..])
 }
 
-// Returns the position of each word that isn't between brackets.
+// Returns the position of each word that isn't between brackets, or in a head. A head runs from an
+// `if`, a `match` or the first `in` of an `every` to the brace that opens its block.
 fn outer_positions(words: [Text]) -> List<Size> {
+  var positions = List<Size>(), heads = List<Text>(), previous = ""
+  for at in unbracketed_positions(words) {
+    word = words[at]
+    if word == "\{" and previous != "else" and not is_type(previous) { _ = heads.pop() }
+    if heads.is_empty() { positions.push(at) }
+    if word is "if" | "match" or word == "in" and heads.last() != "in" { heads.push(word) }
+
+    // Type arguments may come between a record's type and its braces.
+    if word is not "[" | "]" { previous = word }
+  }
+
+  positions
+}
+
+fn is_type(word: Str) -> Bool { word.trim_prefix(".").get(0) is some('A'..='Z') }
+
+fn unbracketed_positions(words: [Text]) -> List<Size> {
   var positions = List<Size>(), depth = 0
   for at, word in words {
     if word is ")" | "]" | "}" { depth -= 1 }

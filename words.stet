@@ -3,12 +3,18 @@
 import scan { Scanner }
 
 // Returns the names, numbers, operators and brackets in a condition. Only a use of a field is the
-// field's bare name: `@pace` loses its `@`, while `.pace`, `:pace` and `pace:` keep their marks.
+// field's `word_for`: `@pace` loses its `@`, while `.pace`, `:pace` and `pace:` keep their marks.
 // Type arguments are put in square brackets, and a string is `""`, followed by each of its
 // interpolations in parentheses.
 pub fn words_in(source: Str) -> List<Text> {
   var scanner = scan.new(source)
   read_words(edit scanner)
+}
+
+// Returns the word that stands for a field. That's its bare name, unless a condition would be read
+// differently with that keyword in it.
+pub fn word_for(field: Str) -> Text {
+  if field is "and" | "or" | "not" | "if" | "else" | "match" | "in" { "@{field}" } else { field }
 }
 
 const spaces = ascii_set(" \t\r\n")
@@ -44,10 +50,12 @@ fn read_word(edit scanner: Scanner) -> Text {
   if pairs.any(pair => scanner.eat(pair)) { return scanner.text_since(start) }
   if follows_value and scanner.eat("<") { return "[" }
 
+  if scanner.eat("@") { return word_for(scanner.eat_while(name_chars)) }
+
   match scanner.rest.bytes {
     ['0'..='9', ..] => skip_number(edit scanner)
     ['-', '0'..='9', ..] if not follows_value => skip_number(edit scanner)
-    ['a'..='z' | 'A'..='Z' | '_' | '@', ..] => {
+    ['a'..='z' | 'A'..='Z' | '_', ..] => {
       skip_name(edit scanner)
       _ = scanner.eat(":")
     }
@@ -55,7 +63,7 @@ fn read_word(edit scanner: Scanner) -> Text {
     else => _ = scanner.next()
   }
 
-  scanner.text_since(start).trim_prefix("@")
+  scanner.text_since(start)
 }
 
 // The first character may be a sign or a mark.
