@@ -85,3 +85,34 @@ data Keywords { match: Percent, in: Percent, pace: Percent }
 test "a field that's named like a keyword starts no branch" {
   expect grades(Keywords { match: 35, in: 40, pace: 35 }) == [0.25, 0.25, 0.25]
 }
+
+data OrFloor { floor: Percent, ceiling: Percent? } where 20 <= floor <= (ceiling else floor) <= 80
+data OrTop { floor: Percent, ceiling: Percent? } where 20 <= floor <= (ceiling else 80) <= 80
+
+data OrCeiling { floor: Percent?, ceiling: Percent }
+  where 20 <= (floor else ceiling) <= ceiling <= 80
+
+test "an optional field in a chain gets the chain's range" {
+  expect grades(OrFloor { floor: 80, ceiling: 80 }) == [1, 1]
+  expect grades(OrFloor { floor: 35, ceiling: 65 }) == [0.25, 0.75]
+  expect grades(OrFloor { floor: 50, ceiling: none }) == [0.5]
+  expect grades(OrTop { floor: 35, ceiling: 65 }) == [0.25, 0.75]
+  expect grades(OrTop { floor: 50, ceiling: none }) == [0.5]
+  expect grades(OrCeiling { floor: 35, ceiling: 65 }) == [0.25, 0.75]
+}
+
+data OrSpeed { pace: Percent?, speed: Percent } where 20 <= (pace else speed) <= 80
+data Unbounded { floor: Percent, ceiling: Percent? } where floor <= (ceiling else floor)
+
+test "a field gets no end from being a fallback" {
+  expect grades(OrSpeed { pace: 35, speed: 35 }) == [0.25, 0.35]
+  expect grades(OrSpeed { pace: 80, speed: 100 }) == [1, 1]
+  expect grades(Unbounded { floor: 35, ceiling: 65 }) == [0.35, 0.65]
+}
+
+data OptionalSum { floor: Percent, ceiling: Percent? }
+  where 20 <= floor <= (ceiling else floor) - 10 <= 80
+
+test "an optional field in a sum between numbers is refused, as any other is" {
+  expect fields_of<OptionalSum>() fails BadField { field: "ceiling", fault: :record_rule, .. }
+}

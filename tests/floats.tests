@@ -1,6 +1,6 @@
 // The compiler gives an end as it prints, which doesn't say whether a constant is an F32 or an F64.
 import calibrator { BadField, Form, Grade, Pool, fields_of }
-import ./samples { file }
+import ./samples { file, grades }
 
 data One<T> { pace: T }
 
@@ -120,4 +120,21 @@ test "an end whose value is certain is accepted" {
   expect fields_of<InTenths>() succeeds
   expect fields_of<ExactChain>() succeeds
   expect fields_of<Negative>() succeeds
+}
+
+data WideOrNarrow { pace: F64?, speed: Narrow } where 0.7 < (pace else speed) < 1.1
+data NarrowOrNarrow { pace: F32?, speed: Narrow } where 0.7 <= (pace else speed) <= 1.1
+data NarrowOrNumber { pace: F32? } where 0.7 <= (pace else 1.0) <= 1.1
+
+// Its ends are F64s, so a pace can be the F32 1.1 though that's read as an open end.
+data NarrowOrWide { pace: Narrow?, speed: Wide } where 1.1 < (pace else speed) <= 2.0
+
+test "an optional float gets a chain's range, unless its fallback may widen an end" {
+  expect_spread_over(mark => {
+    if 0.7 < mark < 1.1 { some(WideOrNarrow { pace: mark, speed: 1.0 }) } else { none }
+  })
+
+  expect grades(NarrowOrNarrow { pace: 0.7, speed: 2.0 }) == [0, 1]
+  expect grades(NarrowOrNumber { pace: 1.1 }) == [1]
+  expect grades(NarrowOrWide { pace: 1.1, speed: 2.0 }) fails BadField { field: "pace", .. }
 }
