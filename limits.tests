@@ -63,6 +63,11 @@ test pace_limits_in {
   "not 20 <= pace <= vision"                   => ""
   "vision == 0 or 20 <= pace <= vision"        => ""
   "0 <= pace - vision <= 10"                   => ""
+  "(pace else vision) >= 30"                   => "from 30"
+  "(pace else vision) + 5 <= 70"               => ""
+  "(pace else vision) % 5 == 0"                => ""
+  "20 <= (limit else pace) <= 70"              => "refused"
+  "20 <= max(pace else 0, vision) <= 70"       => ""
   "vision == pace <= 70"                       => "to 70"
   "vision <= pace + 5 <= 70"                   => "refused"
   "is_odd(pace) and vision <= 70"              => "refused"
@@ -192,10 +197,34 @@ table Middle | terms: Str {
   inside     | "vision,pace,passing"
   far        | "vision,passing,pace"
   offset     | "pace,vision - passing"
+  larger     | "pace,max(vision else 0, passing)"
+  absent     | "vision,passing"
+}
+
+// The ways that a field, `F`, can be a term of a chain.
+table Term | source: Str {
+  bare     | "F"
+  number   | "(F else 0)"
+  constant | "(F else limit)"
+  pace     | "(F else pace)"
+  vision   | "(F else vision)"
+  sum      | "(F else pace + passing)"
+  called   | "(F else max(pace, passing))"
+  branched | "(F else if pace > 3 or passing < 2 \{ 1 } else \{ pace })"
+  twice    | "(F else passing else pace)"
+  nested   | "(((F else pace) else 5))"
 }
 
 data Side { number: Digit, is_open: Bool, is_constant: Bool }
-data Chain { low: Side?, middle: Middle, is_strict: Bool, high: Side?, is_descending: Bool }
+
+data Chain {
+  low: Side?,
+  middle: Middle,
+  terms: [Term; 3],
+  is_strict: Bool,
+  high: Side?,
+  is_descending: Bool,
+}
 
 fn Side.term(self) -> Text {
   if @is_constant { "limit" } else { "{@number}" }
@@ -210,7 +239,7 @@ fn Chain.source(self) -> Text {
   if @low is some(low) { parts += [low.term(), @sign(low.is_open)] }
   for at, term in @middle.terms.split(',').list() {
     if at > 0 { parts.push(@sign(@is_strict)) }
-    parts.push(term)
+    parts.push(if term.has(' ') { term } else { @terms[at].source.replace("F", term) })
   }
 
   if @high is some(high) { parts += [@sign(high.is_open), high.term()] }
@@ -230,6 +259,13 @@ fn Chain.encloses(self, mark: Int) -> Bool {
 test "a field in a chain has the range that's around it, or it's refused" (chain: Chain) {
   rule = Rule { message: none, source: chain.source(), range: none }
   found = of_field("pace", ["pace", "vision", "passing"], [rule])
+
+  // Here pace can only be in a fallback.
+  if chain.middle == :absent {
+    expect found is some([])
+    return
+  }
+
   expect (found is none) == (chain.low?.is_constant == true or chain.high?.is_constant == true)
 
   limits = found else return
