@@ -134,7 +134,7 @@ fn finding_for<T: Mark>(from_record: List<Limit>?) -> Finding {
   if not T.is_number() { return :refused(:not_a_number) }
 
   on_record = from_record else return :refused(:record_rule)
-  if T.is_float() {
+  if T.float_bits() is not none {
     check_float_ends<T>(on_record) catch fault { return :refused(fault) }
   }
 
@@ -224,15 +224,19 @@ fn first_allowed<T: Mark>(from: i128, to: i128, steps: [i128]) -> F64? {
 
 every record of Mark is Form {
   fn declarations() -> List<Declaration> {
-    var names = List<Str>(), declarations = List<Declaration>()
+    var names = List<Str>(), f32_names = List<Str>(), declarations = List<Declaration>()
     names.extend(Self.facts.skipped)
-    for part in Self { names.push(part.name) }
+    for part<T> in Self {
+      names.push(part.name)
+      if T.float_bits() == 32 { f32_names.push(part.name) }
+    }
+
     for part<T> in Self {
       declarations.push(Declaration {
         form: Self.facts.name,
         field: part.name,
         name: part.note else part.name,
-        finding: finding_for<T>(limits.of_field(part.name, names, Self.facts.rules)),
+        finding: finding_for<T>(limits.of_field(part.name, names, f32_names, Self.facts.rules)),
       })
     }
 
@@ -250,7 +254,7 @@ every record of Mark is Form {
 // by its field's name.
 trait Mark reads, builds {
   is_number() -> Bool uses nothing { true }
-  is_float() -> Bool uses nothing { false }
+  float_bits() -> Int? uses nothing { none }
   limits() -> List<Limit> uses nothing { [] }
 
   // Reads an end of a range. This has to round as `mark` does, or a mark at that end would miss it.
@@ -316,7 +320,7 @@ u64 is Mark {
 }
 
 F64 is Mark {
-  fn is_float() -> Bool { true }
+  fn float_bits() -> Int? { 64 }
   fn rank_of(words: Str) -> i128? { i128((try words.to_float()).ordered_bits()) }
 
   fn is_multiple(rank: i128, step: i128) -> Bool {
@@ -344,7 +348,7 @@ Ascii is Mark {
 }
 
 F32 is Mark {
-  fn is_float() -> Bool { true }
+  fn float_bits() -> Int? { 32 }
   fn read_end(words: Str) -> F64? { F64(try words.to_f32()) }
   fn rank_of(words: Str) -> i128? { i128((try words.to_f32()).ordered_bits()) }
 
@@ -358,7 +362,7 @@ F32 is Mark {
 
 Optional<T: Mark> is Mark {
   fn is_number() -> Bool { T.is_number() }
-  fn is_float() -> Bool { T.is_float() }
+  fn float_bits() -> Int? { T.float_bits() }
   fn limits() -> List<Limit> { T.limits() }
   fn read_end(words: Str) -> F64? { T.read_end(words) }
   fn rank_of(words: Str) -> i128? { T.rank_of(words) }
@@ -381,8 +385,8 @@ every wrapper of Mark is Mark {
     never
   }
 
-  fn is_float() -> Bool {
-    for _<T> in Self { return T.is_float() }
+  fn float_bits() -> Int? {
+    for _<T> in Self { return T.float_bits() }
     never
   }
 

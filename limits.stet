@@ -44,9 +44,11 @@ pub fn of_type(rules: [Rule]) -> List<Limit> {
 // Returns the limits that a record's rules put on one of its fields, or none if one can't be read.
 // A type can be asked which values it allows, but a record can't, so nothing may be passed over.
 // The exception is a condition between several fields, which is taken to limit none of them.
-pub fn of_field(field: Str, all_fields: [Str], rules: [Rule]) -> List<Limit>? {
+// `f32_fields` are those of `all_fields` that are known to be F32s.
+pub fn of_field(field: Str, all_fields: [Str], f32_fields: [Str], rules: [Rule]) -> List<Limit>? {
   name = word_for(field)
   names = all_fields.map(other => word_for(other))
+  f32s = f32_fields.map(other => word_for(other))
 
   var limits = List<Limit>()
   for rule in rules {
@@ -57,9 +59,12 @@ pub fn of_field(field: Str, all_fields: [Str], rules: [Rule]) -> List<Limit>? {
     }
 
     for condition in split_at_and(words) {
-      for link in links_in(condition) {
+      for link in links_in(condition, names) {
         if names.all(other => link.words.has(other) == (other == name)) {
-          limits.extend(try read(link.words, name, link.is_written))
+          // An F32 with an F64 for its fallback is an F64, and so is a literal that's beside it.
+          may_widen =
+            f32s.has(name) and link.fallback.any(word => not f32s.has(word) and not is_number(word))
+          limits.extend(try read(link.words, name, link.is_written and not may_widen))
         }
       }
     }
@@ -68,31 +73,69 @@ pub fn of_field(field: Str, all_fields: [Str], rules: [Rule]) -> List<Limit>? {
   limits
 }
 
-// A condition that either is written in the source, or follows from what is.
-data Link { words: List<Text>, is_written: Bool }
+// A condition that either is written in the source, or follows from what is. `fallback` has the
+// words of any fallbacks that were left out of it.
+data Link { words: List<Text>, is_written: Bool, fallback: List<Text> = [] }
 
 // Returns a comparison of each term in a chain with each later one, so that both ends of
 // `20 <= floor <= ceiling <= 80` reach both fields. Any other condition is its own only link.
-fn links_in(condition: [Text]) -> List<Link> {
+fn links_in(condition: [Text], fields: [Text]) -> List<Link> {
   outer = outer_positions(condition)
   signs = outer.filter(at => condition[at] is "<" | "<=" | ">" | ">=" | "==")
   if signs.is_empty() or outer.any(at => condition[at] is "or" | "not") {
     return [Link { words: copy condition, is_written: true }]
   }
 
+  terms = List.filled_by(signs.size + 1, at => {
+    start = if at == 0 { 0 } else { signs[at - 1] + 1 }
+    written = condition[start..(signs.get(at) else condition.size)]
+    term = term_of(written, fields)
+
+    // Outside a chain, a sum such as `(pace else speed) + 5` is on both of its fields.
+    if signs.size == 1 and term.words.size > 1 { Term { words: copy written } } else { term }
+  })
+
   var links = List<Link>()
   for first, after_left in signs {
-    left = condition[(if first == 0 { 0 } else { signs[first - 1] + 1 })..after_left]
     for last in first..signs.size {
-      right = condition[signs[last] + 1..(signs.get(last + 1) else condition.size)]
+      (left, right) = (terms[first], terms[last + 1])
 
       // An end is open or closed by the sign that's next to it.
-      sign = if left is [word] and is_number(word) { after_left } else { signs[last] }
-      links.push(Link { words: left + condition[sign..=sign] + right, is_written: first == last })
+      sign = if left.words is [word] and is_number(word) { after_left } else { signs[last] }
+      links.push(Link {
+        words: left.words + condition[sign..=sign] + right.words,
+        is_written: first == last,
+        fallback: left.fallback + right.fallback,
+      })
     }
   }
 
   links
+}
+
+data Term { words: List<Text>, fallback: List<Text> = [] }
+
+// Reads a term of a chain, in which each `(field else fallback)` stands for its field.
+fn term_of(written: [Text], fields: [Text]) -> Term {
+  var words = List<Text>(), fallback = List<Text>(), opens = List<Size>()
+  for word in written {
+    if word == "(" { opens.push(words.size) }
+    if word == ")" and opens.pop() is some(open) and stands_for_field(words[open + 1..], fields) {
+      fallback.extend(words.split_off(open + 2).filter(cut => cut != "else"))
+      _ = words.remove(open)
+    } else {
+      words.push(word)
+    }
+  }
+
+  Term { words, fallback }
+}
+
+// Takes what's between two parentheses. With a comma, that's a tuple or a call's arguments.
+fn stands_for_field(inside: [Text], fields: [Text]) -> Bool {
+  inside is [_] | [_, "else", ..]
+    and fields.has(inside[0])
+    and outer_positions(inside).all(at => inside[at] != ",")
 }
 
 fn ends_of(range: Range, condition: [Text]) -> List<Limit> {

@@ -51,7 +51,7 @@ test "a bracket in quotes hides nothing" {
 
 fn pace_limits_in(source: Str) -> Text {
   rule = Rule { message: none, source, range: none }
-  shown(of_field("pace", ["pace", "vision"], [rule]) else return "refused")
+  shown(of_field("pace", ["pace", "vision"], [], [rule]) else return "refused")
 }
 
 test pace_limits_in {
@@ -64,6 +64,7 @@ test pace_limits_in {
   "vision == 0 or 20 <= pace <= vision"        => ""
   "0 <= pace - vision <= 10"                   => ""
   "(pace else vision) >= 30"                   => "from 30"
+  "(pace else vision) <= limits.top"           => "refused"
   "(pace else vision) + 5 <= 70"               => ""
   "(pace else vision) % 5 == 0"                => ""
   "20 <= (limit else pace) <= 70"              => "refused"
@@ -176,7 +177,7 @@ type Conditions = List<Spelled> where 1 <= it.size <= 3
 
 test "a field's limits allow just what its record does, or it's refused" (all: Conditions) {
   rule = Rule { message: none, source: all.map(one => one.source()).join(" and "), range: none }
-  found = of_field("pace", ["pace", "vision"], [rule])
+  found = of_field("pace", ["pace", "vision"], [], [rule])
   expect (found is none) == all.any(one => one.condition is :unreadable(_))
 
   limits = found else return
@@ -202,17 +203,17 @@ table Middle | terms: Str {
 }
 
 // The ways that a field, `F`, can be a term of a chain.
-table Term | source: Str {
-  bare     | "F"
-  number   | "(F else 0)"
-  constant | "(F else limit)"
-  pace     | "(F else pace)"
-  vision   | "(F else vision)"
-  sum      | "(F else pace + passing)"
-  called   | "(F else max(pace, passing))"
-  branched | "(F else if pace > 3 or passing < 2 \{ 1 } else \{ pace })"
-  twice    | "(F else passing else pace)"
-  nested   | "(((F else pace) else 5))"
+table Spelling | source: Str {
+  bare         | "F"
+  number       | "(F else 0)"
+  constant     | "(F else limit)"
+  pace         | "(F else pace)"
+  vision       | "(F else vision)"
+  sum          | "(F else pace + passing)"
+  called       | "(F else max(pace, passing))"
+  branched     | "(F else if pace > 3 or passing < 2 \{ 1 } else \{ pace })"
+  twice        | "(F else passing else pace)"
+  nested       | "(((F else pace) else 5))"
 }
 
 data Side { number: Digit, is_open: Bool, is_constant: Bool }
@@ -220,7 +221,7 @@ data Side { number: Digit, is_open: Bool, is_constant: Bool }
 data Chain {
   low: Side?,
   middle: Middle,
-  terms: [Term; 3],
+  terms: [Spelling; 3],
   is_strict: Bool,
   high: Side?,
   is_descending: Bool,
@@ -258,7 +259,7 @@ fn Chain.encloses(self, mark: Int) -> Bool {
 
 test "a field in a chain has the range that's around it, or it's refused" (chain: Chain) {
   rule = Rule { message: none, source: chain.source(), range: none }
-  found = of_field("pace", ["pace", "vision", "passing"], [rule])
+  found = of_field("pace", ["pace", "vision", "passing"], [], [rule])
 
   // Here pace can only be in a fallback.
   if chain.middle == :absent {
