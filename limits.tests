@@ -88,7 +88,13 @@ test "a condition means the same without its spaces" {
 type Digit = Int where -9 <= it <= 9
 type Step = Int where 1 <= it <= 4
 
-// In these, a `#` stands for a space that Stet lets you leave out, and a `$` for an optional `@`.
+table Prefix | source: Str {
+  bare       | ""
+  at         | "@"
+  member     | "self."
+}
+
+// In these, a `#` stands for a space that Stet lets you leave out, and a `$` for a field's Prefix.
 table Relation | source: Str {
   ordered      | "$pace#<=#$vision"
   near         | "$pace#-#$vision#<=#5"
@@ -96,7 +102,7 @@ table Relation | source: Str {
   called       | "is_near($pace,#$vision)"
   generic      | "rank<Int>($pace) <= $vision"
   either       | "($vision#==#0 or $pace#%#2#==#0)"
-  unrelated    | "is_near(pace:#$vision,#limits.pace,#:pace,#\"pace\",#``pace`(``)"
+  unrelated    | "is_near(pace:#$vision,#limits.pace,#myself.pace,#limits.self.pace,#:pace,#\"pace\",#``pace`(``)"
 }
 
 table Unreadable | source: Str {
@@ -133,7 +139,7 @@ type Condition =
   | branch(Branch, Digit)
   | unreadable(Unreadable)
 
-data Spelled { condition: Condition, is_tight: Bool, has_at: Bool }
+data Spelled { condition: Condition, is_tight: Bool, prefix: Prefix }
 
 fn Spelled.source(self) -> Text {
   source = match @condition {
@@ -148,7 +154,7 @@ fn Spelled.source(self) -> Text {
     :unreadable(unreadable) => unreadable.source
   }
 
-  source.replace("#", if @is_tight { "" } else { " " }).replace("$", if @has_at { "@" } else { "" })
+  source.replace("#", if @is_tight { "" } else { " " }).replace("$", @prefix.source)
 }
 
 fn Condition.allows(self, mark: Int) -> Bool {
@@ -273,4 +279,11 @@ test "a field in a chain has the range that's around it, or it's refused" (chain
   for mark in -12..=12 {
     expect limits.all(limit => limit.allows(mark)) == chain.encloses(mark)
   }
+}
+
+test "a chain means the same however its fields are written" (chain: Chain, prefix: Prefix) {
+  source = chain.source().replace("passing", "vision")
+  respelled =
+    source.replace("pace", "{prefix.source}pace").replace("vision", "{prefix.source}vision")
+  expect pace_limits_in(respelled) == pace_limits_in(source)
 }
