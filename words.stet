@@ -3,9 +3,9 @@
 import scan { Scanner }
 
 // Returns the names, numbers, operators and brackets in a condition. Only a use of a field is the
-// field's `word_for`: `@pace` loses its `@`, while `.pace`, `:pace` and `pace:` keep their marks.
-// Type arguments are put in square brackets, and a string is `""`, followed by each of its
-// interpolations in parentheses.
+// field's `word_for`: `@pace` and `self.pace` become `pace`, while `.pace`, `:pace` and `pace:`
+// keep their marks. Type arguments are put in square brackets, and a string is `""`, followed by
+// each of its interpolations in parentheses.
 pub fn words_in(source: Str) -> List<Text> {
   var scanner = scan.new(source)
   read_words(edit scanner)
@@ -50,7 +50,7 @@ fn read_word(edit scanner: Scanner) -> Text {
   if pairs.any(pair => scanner.eat(pair)) { return scanner.text_since(start) }
   if follows_value and scanner.eat("<") { return "[" }
 
-  if scanner.eat("@") { return word_for(scanner.eat_while(name_chars)) }
+  if scanner.eat("@") or scanner.eat("self.") { return word_for(scanner.eat_while(name_chars)) }
 
   match scanner.rest.bytes {
     ['0'..='9', ..] => skip_number(edit scanner)
