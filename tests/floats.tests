@@ -138,3 +138,30 @@ test "an optional float gets a chain's range, unless its fallback may widen an e
   expect grades(NarrowOrNumber { pace: 1.1 }) == [1]
   expect grades(NarrowOrWide { pace: 1.1, speed: 2.0 }) fails BadField { field: "pace", .. }
 }
+
+data MirroredOnField { pace: F64 where -1.1 <= it <= narrow_up }
+data MirroredOnRecord { pace: F64 } where -1.1 <= pace <= narrow_up
+data MirroredLiteral { pace: F64 where -1.1 <= it <= 1.1 }
+
+test "a constant isn't taken for a literal because the other end has its digits" {
+  expect fields_of<MirroredOnField>() fails BadField { field: "pace", fault: :mixed_floats, .. }
+  expect fields_of<MirroredOnRecord>() fails BadField { field: "pace", fault: :record_rule, .. }
+
+  var pool = Pool.new()
+  ann = pool.find_or_add_scout("Ann")
+  kai = pool.find_or_add_player("Kai")
+  expect pool.add_report(ann, kai, MirroredOnField { pace: narrow_up }) fails BadField {
+    field: "pace",
+    ..,
+  }
+
+  expect pool.add_report(ann, kai, MirroredOnRecord { pace: narrow_up }) fails BadField {
+    field: "pace",
+    ..,
+  }
+
+  expect pool.reports_on(kai).is_empty()
+
+  expect grades(MirroredLiteral { pace: 0.0 }) == [0.5]
+  expect grades(MirroredLiteral { pace: 1.1 }) == [1]
+}
