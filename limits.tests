@@ -287,3 +287,58 @@ test "a chain means the same however its fields are written" (chain: Chain, pref
     source.replace("pace", "{prefix.source}pace").replace("vision", "{prefix.source}vision")
   expect pace_limits_in(respelled) == pace_limits_in(source)
 }
+
+// The ways to write an end, whose size is `N`, in a condition that the compiler gives a range for.
+table Written  | source: Str  | sign: Str | is_literal: Bool {
+  plain        | "N"          | ""        | true
+  negative     | "-N"         | "-"       | true
+  bracketed    | "(N)"        | ""        | true
+  negated      | "-(N)"       | "-"       | true
+  constant     | "top"        | ""        | false
+  low_constant | "bottom"     | "-"       | false
+  imported     | "limits.top" | ""        | false
+  negated_name | "-(top)"     | "-"       | false
+}
+
+table Layout | source: Str {
+  rising     | "LOW <= $pace <= HIGH"
+  falling    | "HIGH >= $pace >= LOW"
+  joined     | "$pace >= LOW and ($pace) <= HIGH"
+  swapped    | "(HIGH >= $pace) and (LOW <= $pace)"
+}
+
+data Drawn { written: Written, is_large: Bool }
+
+fn Drawn.digits(self) -> Str {
+  if @is_large { "1_000.1" } else { "1.1" }
+}
+
+fn Drawn.source(self) -> Text { @written.source.replace("N", @digits()) }
+
+test "an end is a literal just when it's written as one" (
+  low: Drawn,
+  high: Drawn,
+  layout: Layout,
+  prefix: Prefix,
+) {
+  source = layout.source.replace("LOW", low.source()).replace("HIGH", high.source())
+  (low_words, high_words) = (low.written.sign + low.digits(), high.written.sign + high.digits())
+  on_type = Range {
+    part: "",
+    unit: :number,
+    low: type_parts.End { words: low_words, whole: none, is_open: false },
+    high: type_parts.End { words: high_words, whole: none, is_open: false },
+  }
+
+  expected: List<Limit> = [
+    :low(End { words: low_words, is_open: false, is_literal: low.written.is_literal }),
+    :high(End { words: high_words, is_open: false, is_literal: high.written.is_literal }),
+  ]
+
+  with_it = source.replace("$pace", "it")
+  expect of_type([Rule { message: none, source: with_it, range: on_type }]) == expected
+
+  with_field = source.replace("$", prefix.source)
+  rule = Rule { message: none, source: with_field, range: Range { ..on_type, part: "pace" } }
+  expect of_field("pace", ["pace"], [], [rule]) == expected
+}
