@@ -27,7 +27,7 @@ pub fn of_type(rules: [Rule]) -> List<Limit> {
   for rule in rules {
     words = words_in(rule.source)
     if rule.range is some(range) {
-      limits.extend(ends_of(range, words))
+      limits.extend(ends_of(range, words, "it"))
       continue
     }
 
@@ -54,7 +54,7 @@ pub fn of_field(field: Str, all_fields: [Str], f32_fields: [Str], rules: [Rule])
   for rule in rules {
     words = words_in(rule.source)
     if rule.range is some(range) {
-      if range.part == field { limits.extend(ends_of(range, words)) }
+      if range.part == field { limits.extend(ends_of(range, words, name)) }
       continue
     }
 
@@ -138,21 +138,28 @@ fn stands_for_field(inside: [Text], fields: [Text]) -> Bool {
     and outer_positions(inside).all(at => inside[at] != ",")
 }
 
-fn ends_of(range: Range, condition: [Text]) -> List<Limit> {
+fn ends_of(range: Range, condition: [Text], name: Str) -> List<Limit> {
   var limits = List<Limit>()
   if range.unit != :number { return limits }
-  if range.low is some(end) { limits.push(:low(end_in(condition, end))) }
-  if range.high is some(end) { limits.push(:high(end_in(condition, end))) }
+  if range.low is some(end) { limits.push(:low(end_in(condition, end, name, "<"))) }
+  if range.high is some(end) { limits.push(:high(end_in(condition, end, name, ">"))) }
   limits
 }
 
-// The compiler doesn't say whether an end is a literal, so its digits are looked for.
-fn end_in(condition: [Text], end: type_parts.End) -> End {
-  is_literal = condition.any(word => digits_of(word) == digits_of(end.words))
+// The compiler doesn't say whether an end is a literal. It is if there are only numbers on its side
+// of `name`. `side` is the sign that it would have on the left, which is "<" for a low end.
+fn end_in(condition: [Text], end: type_parts.End, name: Str, side: Str) -> End {
+  words = condition.filter(word => word is not "(" | ")" | "-")
+
+  var is_literal = true
+  for at, sign in words {
+    if sign is not "<" | "<=" | ">" | ">=" { continue }
+    (bound, subject) = if sign.starts_with(side) { (at - 1, at + 1) } else { (at + 1, at - 1) }
+    if words[subject] == name and not is_number(words[bound]) { is_literal = false }
+  }
+
   End { words: end.words, is_open: end.is_open, is_literal }
 }
-
-fn digits_of(number: Str) -> Text { number.trim_prefix("-").replace("_", "") }
 
 // Reads a condition that compares `name` with plain numbers, or makes it a multiple of one.
 fn read(condition: [Text], name: Str, is_literal: Bool) -> List<Limit>? {
