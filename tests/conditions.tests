@@ -116,3 +116,23 @@ data OptionalSum { floor: Percent, ceiling: Percent? }
 test "an optional field in a sum between numbers is refused, as any other is" {
   expect fields_of<OptionalSum>() fails BadField { field: "ceiling", fault: :record_rule, .. }
 }
+
+data Within { floor: Percent, ceiling: Percent } where floor <= ceiling <= floor + 30
+data Near { a: Percent, b: Percent } where a - 10 <= b <= a + 10
+data BareWithin { floor: Int, ceiling: Int } where floor <= ceiling <= floor + 30
+
+data OptionalWithin { floor: Percent, ceiling: Percent? }
+  where 20 <= floor <= 80 and floor <= (ceiling else floor) <= floor + 30
+
+test "a chain with a field in every term is a filter" {
+  expect grades(Within { floor: 40, ceiling: 70 }) == [0.4, 0.7]
+  expect grades(Near { a: 40, b: 50 }) == [0.4, 0.5]
+  expect grades(OptionalWithin { floor: 35, ceiling: 65 }) == [0.25, 0.65]
+  expect fields_of<BareWithin>() fails BadField { field: "floor", fault: :no_range, .. }
+}
+
+data SumInside { floor: Percent, ceiling: Percent } where 20 <= floor <= ceiling - 10 <= 80
+
+test "a sum between numbers is refused by name" {
+  expect fields_of<SumInside>() fails BadField { field: "ceiling", fault: :record_rule, .. }
+}
