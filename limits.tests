@@ -288,6 +288,29 @@ test "a chain means the same however its fields are written" (chain: Chain, pref
   expect pace_limits_in(respelled) == pace_limits_in(source)
 }
 
+table Sum   | source: Str {
+  bare      | "F"
+  plus      | "F + 10"
+  scaled    | "2 * F"
+  called    | "max(F, limit)"
+  optional  | "(F else 0)"
+  with_pace | "F - pace"
+  or_pace   | "(F else pace) + 1"
+}
+
+data Operand { sum: Sum, is_pace: Bool }
+type Operands = List<Operand> where 2 <= it.size <= 4
+
+test "a chain with a field in every term limits none, unless it's all on one" (
+  operands: Operands,
+  is_descending: Bool,
+) {
+  source = operands
+    .map(one => one.sum.source.replace("F", if one.is_pace { "pace" } else { "vision" }))
+    .join(if is_descending { " > " } else { " <= " })
+  expect pace_limits_in(source) == if source.contains("vision") { "" } else { "refused" }
+}
+
 // The ways to write an end, whose size is `N`, in a condition that the compiler gives a range for.
 table Written  | source: Str  | sign: Str | is_literal: Bool {
   plain        | "N"          | ""        | true
