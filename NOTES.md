@@ -30,6 +30,7 @@
 - A circle's names are sorted by their bytes, so "Zed" comes before "ann", and "scout 10" before "scout 2".
 - A comparison only gives an end if it always has to hold. So `1 <= it <= 5 or it == 9` isn't a range, and the field is refused unless it has another. Nor does one inside an `if`, a `match` or an `every` give an end. Conditions that are joined to one of those by `and` are read as they are with a comma.
 - In a chain through several fields, an end is open or closed by the sign that's next to it. So `20 <= floor < ceiling <= 80` is 20 to 80 for both.
+- A chain with a number in it is refused if a sum on one field is compared with that number, even at a distance, as in `20 <= floor <= ceiling <= floor + 30`.
 - An optional field with a fallback also stands for that field in a lone comparison, such as `(pace else speed) >= 20`, and inside a chain's sum, so `20 <= (pace else speed) - 10 <= 80` refuses pace. Anywhere else a field in the fallback counts, so `(pace else speed) % 5 == 0` is a filter.
 - A float field may be refused if an end is a constant of the other float type, unless both types hold that number exactly, as they do 0.5 or 10. On the record, such a number always has to be written out next to its field, so 9.9 can't be a constant there, or the far end of a chain. Nor can it be the end of an optional F32, unless the fallback is a plain number or another rated F32.
 - A record's `claim` isn't a range.

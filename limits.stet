@@ -78,7 +78,8 @@ pub fn of_field(field: Str, all_fields: [Str], f32_fields: [Str], rules: [Rule])
 data Link { words: List<Text>, is_written: Bool, fallback: List<Text> = [] }
 
 // Returns a comparison of each term in a chain with each later one, so that both ends of
-// `20 <= floor <= ceiling <= 80` reach both fields. Any other condition is its own only link.
+// `20 <= floor <= ceiling <= 80` reach both fields. In a chain on several fields, two terms that
+// both have a field are only a filter, and are left out. Any other condition is its own only link.
 fn links_in(condition: [Text], fields: [Text]) -> List<Link> {
   outer = outer_positions(condition)
   signs = outer.filter(at => condition[at] is "<" | "<=" | ">" | ">=" | "==")
@@ -95,9 +96,13 @@ fn links_in(condition: [Text], fields: [Text]) -> List<Link> {
     if signs.size == 1 and term.words.size > 1 { Term { words: copy written } } else { term }
   })
 
+  is_on_several = fields.count(field => condition.has(field)) > 1
+  has_field = terms.map(term => term.words.any(word => fields.has(word)))
+
   var links = List<Link>()
   for first, after_left in signs {
     for last in first..signs.size {
+      if is_on_several and has_field[first] and has_field[last + 1] { continue }
       (left, right) = (terms[first], terms[last + 1])
 
       // An end is open or closed by the sign that's next to it.
