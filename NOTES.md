@@ -1,10 +1,10 @@
 # Notes
 
 ## Open questions
-- Should `floor <= ceiling and if ceiling > 50 { ceiling % 5 == 0 }` be a filter? The last ticket has `and if` mean the same as a comma, but also has other forms keep their grades, and this one was accepted. Today ceiling is refused by name, as it is with a comma, because a condition on one field that can't be read may rule out that field's lowest or highest mark (rule 1).
+- Should `floor <= ceiling and if ceiling > 50 { ceiling % 5 == 0 }` be a filter? The ticket on ranges has `and if` mean the same as a comma, but also has other accepted forms keep their grades, and this was one. Today ceiling is refused by name, as it is with a comma, because a condition on one field that can't be read may rule out that field's lowest or highest mark (rule 1).
 
 ## Rules that must always hold
-1. The lowest mark that a field allows, before any filter, is a 0, and the highest is a 1. A better mark never gets a worse grade. A *filter* is a condition on several fields, other than a range through them, or a type that picks out some of a form's reports. It declares no range.
+1. The lowest mark that a field allows, before any filter, is a 0, and the highest is a 1. A better mark never gets a worse grade. A *filter* is a condition on several fields, other than a range through them, or a type that picks out some of a form's reports. It declares no range. A range that is declared is never dropped without a word: it's used, or its field is refused by name.
 2. A field with no declared range is refused by name. Its range is never guessed, and it's never silently left out.
 3. By either method, a scout's correction lies between zero and the gap between that scout's raw mean and the pool's mean.
 4. By the default method, with the same gap, a scout with fewer reports is never corrected more. On shared players, with both gaps the same, a scout with fewer shared players is never corrected more.
@@ -15,6 +15,7 @@
 9. Every scout with a report is in exactly one circle.
 10. After a rename, a calibration by either method is exactly what it would be if the reports in the pool had been filed under the right name from the start.
 11. A rename that's refused changes nothing.
+12. If a form is accepted, filing any report that it allows never stops the program.
 
 ## Other rules
 - A field with several ranges, from its type, that type's parents or its record, uses the tightest ends.

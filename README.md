@@ -34,12 +34,14 @@ demo/main.stet is a longer example, which `stet build demo/main.stet -o tmp/demo
 ## Forms
 A form is a `data` record. Each field is an integer, a float or a Decimal, and a higher mark is better. An optional field may be left blank. Fields that have the same name are pooled, whatever form they're on.
 
-Write both ends of each range, as in `where 0 <= it <= 100`, on the field, its type or the record. Use plain numbers or constants. On a type, another condition can follow a comma, as in `where 20 <= it <= 80, it % 5 == 0`. A field takes only one condition, so there write `where 20 <= it <= 80 and it % 5 == 0`. Beside such an `and`, the ends have to be plain numbers. On the record, a condition about a single field has to be a range or a step, as in `where 20 <= pace <= 80, pace % 5 == 0`.
+Write both ends of each range, as in `where 0 <= it <= 100`, on the field, its type or the record. Use plain numbers or constants. On a type, another condition can follow a comma, as in `where 20 <= it <= 80, it % 5 == 0`. A field takes only one condition, so there write `where 20 <= it <= 80 and it % 5 == 0`. Beside such an `and`, the ends have to be plain numbers. On the record, a condition about a single field has to be a range or a step, as in `where 20 <= pace <= 80, pace % 5 == 0`. It means the same with `@pace` or `self.pace`.
 
-A range can run through several fields, as in `where 20 <= floor <= ceiling <= 80`. Its ends have to be plain numbers, and each field gets both.
+A range can be joined to an `if` or a `match`, as in `where 20 <= pace <= 80 and if potential is some(p) { p >= pace }`. A comparison that's inside one of those, or beside an `or`, gives no end.
+
+A range can run through several fields, as in `where 20 <= floor <= ceiling <= 80`. Its ends have to be plain numbers, and each field gets both. An optional field with a fallback stands for that field, so `where 20 <= (pace else speed) <= 80` gives pace both ends, and speed neither. A sum on one field can't come between numbers: that field is refused, as ceiling is under `where 20 <= floor <= ceiling - 10 <= 80`.
 
 Two kinds of condition are *filters*. **A filter declares no range**, and there's no warning if you meant it to:
-- Any other condition on several fields. Percentages under `where [pace, passing].all(mark => 20 <= mark <= 80)` are still graded from 0 to 100, and `where floor < ceiling` moves no end of either.
+- Any other condition on several fields. Percentages under `where [pace, passing].all(mark => 20 <= mark <= 80)` are still graded from 0 to 100, and `where floor < ceiling` moves no end of either. Nor does any chain on several fields that has a field in every term, such as `where floor <= ceiling <= floor + 30`.
 - A type that picks out some of a form's reports. `PercentForm where 20 <= it.pace <= 80` is graded as a PercentForm, from 0 to 100.
 
 The lowest mark that a field allows, before any filter, is a 0 and the highest is a 1, so `where 1 <= it <= 10, it % 2 == 0` is graded from 2 to 10. The limits of a `u8` or a `Size` don't count as a range.
@@ -188,4 +190,4 @@ On shared players:
 
 The proofs about filing a report are checked for a sample form, and not for each of yours. Every proof is about calls that return, and it's only tested that no call panics. Each mark is checked against its field's range as it's filed, and one outside it would panic.
 
-The tests also compare whole calibrations by each method with a plain model as reports come and go and names change, and check that the order of the reports changes nothing. test/large.stet checks that known biases are recovered from a generated season. test/crowds.sh runs bench/crowds.stet, which checks the second method's answers and its time on the largest pools, and on a season with uneven areas. test/renames.sh runs bench/renames.stet, which checks the answers and the time of renaming in pools of 500,000 reports.
+The tests also compare whole calibrations by each method with a plain model as reports come and go and names change, and check that the order of the reports changes nothing. test/large.stet checks that known biases are recovered from a generated season. test/crowds.sh runs bench/crowds.stet, which checks the second method's answers and its time on the largest pools, and on a season with uneven areas. test/renames.sh runs bench/renames.stet, which checks the answers and the time of renaming in pools of 500,000 reports. test/unformatted.sh checks the forms that the formatter would rewrite.
