@@ -59,6 +59,7 @@ pub fn of_field(field: Str, all_fields: [Str], f32_fields: [Str], rules: [Rule])
     }
 
     for condition in split_at_and(words) {
+      if not condition.has(name) { continue }
       for link in links_in(condition, names) {
         if names.all(other => link.words.has(other) == (other == name)) {
           // An F32 with an F64 for its fallback is an F64, and so is a literal that's beside it.
