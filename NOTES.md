@@ -1,8 +1,5 @@
 # Notes
 
-## Open questions
-- Should `floor <= ceiling and if ceiling > 50 { ceiling % 5 == 0 }` be a filter? The ticket on ranges has `and if` mean the same as a comma, but also has other accepted forms keep their grades, and this was one. Today ceiling is refused by name, as it is with a comma, because a condition on one field that can't be read may rule out that field's lowest or highest mark (rule 1).
-
 ## Rules that must always hold
 1. The lowest mark that a field allows, before any filter, is a 0, and the highest is a 1. A better mark never gets a worse grade. A *filter* is a condition on several fields, other than a range through them, or a type that picks out some of a form's reports. It declares no range. A range that is declared is never dropped without a word: it's used, or its field is refused by name.
 2. A field with no declared range is refused by name. Its range is never guessed, and it's never silently left out.
@@ -29,7 +26,7 @@
 - A weight only shrinks a scout's own correction. Every report on a player counts the same in a pooled grade, and in a peer grade.
 - Means, including peer grades and shared gaps, are rounded to the nearest billionth, with a half going away from zero. A weight, an estimate and a leniency are rounded toward zero. The last two use the weight before it's rounded, so a sixth of 0.3 is 0.05.
 - A circle's names are sorted by their bytes, so "Zed" comes before "ann", and "scout 10" before "scout 2".
-- A comparison only gives an end if it always has to hold. So `1 <= it <= 5 or it == 9` isn't a range, and the field is refused unless it has another. Nor does one inside an `if`, a `match` or an `every` give an end. Conditions that are joined to one of those by `and` are read as they are with a comma.
+- A comparison only gives an end if it always has to hold. So `1 <= it <= 5 or it == 9` isn't a range, and the field is refused unless it has another. Nor does one inside an `if`, a `match` or an `every` give an end. Conditions that are joined to one of those by `and` are read as they are with a comma, so `floor <= ceiling and if ceiling > 50 { ceiling % 5 == 0 }` refuses ceiling.
 - In a chain through several fields, an end is open or closed by the sign that's next to it. So `20 <= floor < ceiling <= 80` is 20 to 80 for both.
 - A chain with a number in it is refused if a sum on one field is compared with that number, even at a distance, as in `20 <= floor <= ceiling <= floor + 30`.
 - An optional field with a fallback also stands for that field in a lone comparison, such as `(pace else speed) >= 20`, and inside a chain's sum, so `20 <= (pace else speed) - 10 <= 80` refuses pace. Anywhere else a field in the fallback counts, so `(pace else speed) % 5 == 0` is a filter.
