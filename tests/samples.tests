@@ -1,5 +1,6 @@
-// The three forms that the spec describes, for the other tests to share.
-import calibrator { Grade, Pool, ReportId }
+// What the tests in this folder share: the three scales and forms that the spec describes, and
+// helpers that fill a pool and follow its reports.
+import calibrator { Pool, ReportId }
 
 pub type Scouting = Int where 20 <= it <= 80
 pub type OutOfTen = Int where 1 <= it <= 10
@@ -15,12 +16,6 @@ pub fn file(edit pool: Pool, scout: Str, player: Str, form: any calibrator.Form)
   pool.add_report(scout_id, player_id, form)
 }
 
-pub fn grades(form: any calibrator.Form) -> List<Grade> {
-  var pool = Pool.new()
-  report = file(edit pool, "Ann", "Kai", form)
-  (pool.ratings_of(report) else panic("it was filed")).map(rating => rating.grade)
-}
-
 // Files a report on pace, from 0 to 100, for each scout, player and mark.
 pub fn paces(marks: [(Str, Str, Int)]) -> Pool {
   var pool = Pool.new()
@@ -34,9 +29,3 @@ pub fn id_changes(before: [ReportId], after: [ReportId]) -> List<(ReportId, Repo
   moved = after[after.size - before.size..]
   List.filled_by(before.size, at => (before[at], moved[at]))
 }
-
-fn is_odd(mark: Int) -> Bool { mark % 2 != 0 }
-type Odd = Scouting where is_odd(it)
-
-// Other modules can't name its fields' types, but their conditions still have to count there.
-pub data Private { pace: Odd, passing: Scouting where is_odd(it) }

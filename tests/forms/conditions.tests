@@ -1,6 +1,7 @@
 // Each field is graded by the range that its form declares, whatever else the condition says.
 import calibrator { BadField, Form, Pool, fields_of }
-import ./samples { Percent, file, grades }
+import ../samples { Percent, file }
+import ./helpers { grades }
 
 data AndIf { pace: Percent, potential: Percent? }
   where 20 <= pace <= 80 and if potential is some(p) { p >= pace }

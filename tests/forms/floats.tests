@@ -1,8 +1,6 @@
 // The compiler gives an end as it prints, which doesn't say whether a constant is an F32 or an F64.
-import calibrator { BadField, Form, Grade, Pool, fields_of }
-import ./samples { file, grades }
-
-data One<T> { pace: T }
+import calibrator { BadField, Form, Pool, fields_of }
+import ./helpers { Narrow, One, Tenths, Wide, expect_floats_spread, grades }
 
 // As an F32, 0.7 is rounded down and 1.1 is rounded up.
 const narrow_down: F32 = 0.7
@@ -12,8 +10,6 @@ const wide_up: F64 = 1.1
 const untyped_down = 0.7
 const untyped_up = 1.1
 
-type Wide = F64 where 0.0 <= it <= 2.0
-type Narrow = F32 where 0.0 <= it <= 2.0
 type WideTo = Wide where it <= narrow_up
 
 test "an end of the other float type is refused, and doesn't panic at the top mark" {
@@ -27,38 +23,13 @@ test "an end of the other float type is refused, and doesn't panic at the top ma
   }
 }
 
-// Returns every float that could be a field's lowest or highest mark here, in order.
-fn marks_near_ends() -> List<F64> {
-  var marks: List<F64> = [0.0, 2.0]
-  for end in [0.7, 1.1] {
-    for step in 0..3 {
-      marks.push(F64.from_bits(end.bits() + u64(step) - 1))
-      marks.push(F64.from_bits(F64(F32(end)).bits() + u64(step) - 1))
-      marks.push(F32.from_bits(F32(end).bits() + u32(step) - 1))
-    }
-  }
-
-  marks.sorted_by(mark => mark)
-}
-
-fn expect_spread_over<F: Form>(form_with: fn(F64) -> F?) {
-  var pool = Pool.new(), found = List<Grade>()
-  for mark in marks_near_ends() {
-    form = form_with(mark) else continue
-    report = file(edit pool, "Ann", "Kai", form)
-    found.push((pool.ratings_of(report) else panic("it was filed"))[0].grade)
-  }
-
-  expect found.first() == 0 and found.last() == 1 and found.is_sorted()
-}
-
 fn expect_spread_or_refused<F: Form>(form_with: fn(F64) -> F?) {
   _ = fields_of<F>() catch refusal {
     expect refusal.field == "pace"
     return
   }
 
-  expect_spread_over(form_with)
+  expect_floats_spread(form_with)
 }
 
 type WideFrom = Wide where narrow_down <= it
@@ -102,7 +73,6 @@ test "a record can't be asked which float its end is, so its field is refused" {
 type WideOwn = F64 where wide_down <= it < untyped_up
 type NarrowOwn = F32 where untyped_down < it <= narrow_up
 type NarrowWithin = F32 where wide_down <= it <= wide_up
-type Tenths = Decimal(1)
 
 const exact = 2.0
 const top_tenths: Tenths = 1.1
@@ -113,10 +83,10 @@ data ExactChain { floor: F32, ceiling: F64 } where 0.5 <= floor <= ceiling <= 10
 data Negative { pace: F32 } where -1.10 <= pace <= -0.7
 
 test "an end whose value is certain is accepted" {
-  expect_spread_over(mark => One<WideOwn> { pace: try WideOwn.of(mark) })
-  expect_spread_over(mark => One<NarrowOwn> { pace: try NarrowOwn.of(F32(mark)) })
-  expect_spread_over(mark => One<NarrowWithin> { pace: try NarrowWithin.of(F32(mark)) })
-  expect_spread_over(mark => if 0.7 <= mark { some(Exact { pace: mark }) } else { none })
+  expect_floats_spread(mark => One<WideOwn> { pace: try WideOwn.of(mark) })
+  expect_floats_spread(mark => One<NarrowOwn> { pace: try NarrowOwn.of(F32(mark)) })
+  expect_floats_spread(mark => One<NarrowWithin> { pace: try NarrowWithin.of(F32(mark)) })
+  expect_floats_spread(mark => if 0.7 <= mark { some(Exact { pace: mark }) } else { none })
   expect fields_of<InTenths>() succeeds
   expect fields_of<ExactChain>() succeeds
   expect fields_of<Negative>() succeeds
@@ -130,7 +100,7 @@ data NarrowOrNumber { pace: F32? } where 0.7 <= (pace else 1.0) <= 1.1
 data NarrowOrWide { pace: Narrow?, speed: Wide } where 1.1 < (pace else speed) <= 2.0
 
 test "an optional float gets a chain's range, unless its fallback may widen an end" {
-  expect_spread_over(mark => {
+  expect_floats_spread(mark => {
     if 0.7 < mark < 1.1 { some(WideOrNarrow { pace: mark, speed: 1.0 }) } else { none }
   })
 

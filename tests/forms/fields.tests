@@ -1,7 +1,6 @@
 // Forms are declared here, outside the package's modules, as a user's are.
 import calibrator { BadField, Form, fields_of }
-
-type Scouting = Int where 20 <= it <= 80
+import ../samples { Scouting }
 
 fn ranges<F: Form>() -> Text {
   fields_of<F>().map(field => "{field.name} {field.scale.low}..{field.scale.high}").join(", ")
@@ -29,9 +28,9 @@ data Narrowed { by_child: Scouting where it >= 30, by_record: Scouting, looser: 
 expect ranges<Narrowed>() == "by_child 30..80, by_record 20..70, looser 20..80"
 
 type Stars = distinct Int where 1 <= it <= 5
-type Tenths = Decimal(1) where 0.5 <= it <= 9.5
+type FromAHalf = Decimal(1) where 0.5 <= it <= 9.5
 
-data Numbers { byte: u8 where 0 <= it <= 100, stars: Stars, tenths: Tenths, float: Open }
+data Numbers { byte: u8 where 0 <= it <= 100, stars: Stars, tenths: FromAHalf, float: Open }
 type Open = F64 where -1_000.5 < it < 1e3
 
 expect ranges<Numbers>() == "byte 0..100, stars 1..5, tenths 0.5..9.5, float -1000.5..1000"

@@ -1,23 +1,9 @@
 // The lowest mark that a field allows, before any filter, is a 0 and the highest is a 1, however
 // its range is written.
-import calibrator { BadField, Form, Grade, fields_of }
-import ./samples { Percent, Private, Scouting, grades }
-
-data One<T> { pace: T }
-
-// Tries each whole mark from -300 to 300 that makes a form.
-fn expect_spread_over<F: Form>(form_with: fn(Int) -> F?) {
-  var found = List<Grade>()
-  for mark in -300..300 {
-    if form_with(mark) is some(form) { found.extend(grades(form)) }
-  }
-
-  expect found.first() == 0 and found.last() == 1
-  for at in 1..found.size { expect found[at - 1] < found[at] }
-}
-
-const pass_mark = 33
-fn is_odd(mark: Int) -> Bool { mark % 2 != 0 }
+import calibrator { BadField, Form, fields_of }
+import ../samples { Percent, Scouting }
+import ./helpers { One, Tenths, expect_wholes_spread, grades, is_odd, pass_mark }
+import ./private_types { Private }
 
 type Fives = Scouting where it >= 30 and it % 5 == 0
 type Even = Int where 1 <= it <= 10, it % 2 == 0
@@ -29,15 +15,15 @@ type Counted = Size where -5 <= it <= 5
 type Threes = distinct Int where -10 <= it <= 10, it % 3 == 0
 
 test "every whole mark that a type allows is graded, from 0 up to 1" {
-  expect_spread_over(mark => One<Fives> { pace: try Fives.of(mark) })
-  expect_spread_over(mark => One<Even> { pace: try Even.of(mark) })
-  expect_spread_over(mark => One<Even?> { pace: try Even.of(mark) })
-  expect_spread_over(mark => One<Odd> { pace: try Odd.of(mark) })
-  expect_spread_over(mark => One<Passing> { pace: try Passing.of(mark) })
-  expect_spread_over(mark => One<Inner> { pace: try Inner.of(mark) })
-  expect_spread_over(mark => One<Split> { pace: try Split.of(mark) })
-  expect_spread_over(mark => One<Counted> { pace: try Counted.of(mark) })
-  expect_spread_over(mark => One<Threes> { pace: try Threes.of(mark) })
+  expect_wholes_spread(mark => One<Fives> { pace: try Fives.of(mark) })
+  expect_wholes_spread(mark => One<Even> { pace: try Even.of(mark) })
+  expect_wholes_spread(mark => One<Even?> { pace: try Even.of(mark) })
+  expect_wholes_spread(mark => One<Odd> { pace: try Odd.of(mark) })
+  expect_wholes_spread(mark => One<Passing> { pace: try Passing.of(mark) })
+  expect_wholes_spread(mark => One<Inner> { pace: try Inner.of(mark) })
+  expect_wholes_spread(mark => One<Split> { pace: try Split.of(mark) })
+  expect_wholes_spread(mark => One<Counted> { pace: try Counted.of(mark) })
+  expect_wholes_spread(mark => One<Threes> { pace: try Threes.of(mark) })
 }
 
 data OnFields {
@@ -52,7 +38,6 @@ test "a second condition on a field doesn't change how its marks are graded" {
   expect grades(OnFields { plain: 80, stepped: 80, even: 10 }) == [1, 1, 1]
 }
 
-type Tenths = Decimal(1)
 type Halves = Tenths where 0 < it <= 1_000.2, it % 0.5 == 0
 
 data Open {
