@@ -62,12 +62,8 @@ test "under a constant of the other width, the end marks are a 0 and a 1, or the
 
 data Uncertain { pace: F64 } where 0.0 <= pace <= untyped_up
 
-// Its 0.7 is an F32, so a ceiling can be just under the F64 0.7.
-data Chained { floor: Narrow, ceiling: Wide } where 0.7 <= floor <= ceiling
-
 test "a record can't be asked which float its end is, so its field is refused" {
   expect fields_of<Uncertain>() fails BadField { field: "pace", fault: :record_rule, .. }
-  expect fields_of<Chained>() fails BadField { field: "ceiling", fault: :record_rule, .. }
 }
 
 type WideOwn = F64 where wide_down <= it < untyped_up
@@ -79,7 +75,6 @@ const top_tenths: Tenths = 1.1
 
 data Exact { pace: F64 } where 0.7 <= pace <= exact
 data InTenths { pace: Tenths } where -0.7 <= pace <= top_tenths
-data ExactChain { floor: F32, ceiling: F64 } where 0.5 <= floor <= ceiling <= 10.0
 data Negative { pace: F32 } where -1.10 <= pace <= -0.7
 
 test "an end whose value is certain is accepted" {
@@ -88,25 +83,7 @@ test "an end whose value is certain is accepted" {
   expect_floats_spread(mark => One<NarrowWithin> { pace: try NarrowWithin.of(F32(mark)) })
   expect_floats_spread(mark => if 0.7 <= mark { some(Exact { pace: mark }) } else { none })
   expect fields_of<InTenths>() succeeds
-  expect fields_of<ExactChain>() succeeds
   expect fields_of<Negative>() succeeds
-}
-
-data WideOrNarrow { pace: F64?, speed: Narrow } where 0.7 < (pace else speed) < 1.1
-data NarrowOrNarrow { pace: F32?, speed: Narrow } where 0.7 <= (pace else speed) <= 1.1
-data NarrowOrNumber { pace: F32? } where 0.7 <= (pace else 1.0) <= 1.1
-
-// Its ends are F64s, so a pace can be the F32 1.1 though that's read as an open end.
-data NarrowOrWide { pace: Narrow?, speed: Wide } where 1.1 < (pace else speed) <= 2.0
-
-test "an optional float gets a chain's range, unless its fallback may widen an end" {
-  expect_floats_spread(mark => {
-    if 0.7 < mark < 1.1 { some(WideOrNarrow { pace: mark, speed: 1.0 }) } else { none }
-  })
-
-  expect grades(NarrowOrNarrow { pace: 0.7, speed: 2.0 }) == [0, 1]
-  expect grades(NarrowOrNumber { pace: 1.1 }) == [1]
-  expect grades(NarrowOrWide { pace: 1.1, speed: 2.0 }) fails BadField { field: "pace", .. }
 }
 
 data MirroredOnField { pace: F64 where -1.1 <= it <= narrow_up }

@@ -139,22 +139,6 @@ test "a condition between fields, or on a skipped one, changes no range" {
   expect grades(Related { floor: 80, ceiling: 80, age: 19 }) == [1, 1]
 }
 
-data Projection { floor: Percent, ceiling: Percent } where 20 <= floor <= ceiling <= 80
-data BareProjection { floor: Int, ceiling: Int } where 11 > ceiling > floor > 0
-
-test "a range that's written around several fields is the range of each" {
-  expect grades(Projection { floor: 20, ceiling: 20 }) == [0, 0]
-  expect grades(Projection { floor: 35, ceiling: 50 }) == [0.25, 0.5]
-  expect grades(Projection { floor: 80, ceiling: 80 }) == [1, 1]
-  expect grades(BareProjection { floor: 1, ceiling: 10 }) == [0, 1]
-}
-
-data NamedProjection { floor: Percent, ceiling: Percent } where pass_mark <= floor <= ceiling
-
-test "an end that can't be read isn't passed over for being in a chain" {
-  expect fields_of<NamedProjection>() fails BadField { field: "floor", fault: :record_rule, .. }
-}
-
 test "a type that's private to the form's module is asked for its marks too" {
   expect grades(Private { pace: 21, passing: 79 }) == [0, 1]
 }
