@@ -1,7 +1,61 @@
-// Each field is graded by the range that its form declares, whatever else the condition says.
+// A range that's read from among other conditions: beside an `and`, an `or` or a branch, or with
+// the other rules on its record.
 import calibrator { BadField, Pool, fields_of }
-import ../samples { Percent, file }
-import ./helpers { grades }
+import ../samples { Percent, Scouting, file }
+import ./helpers { High, Tenths, grades, is_odd, pass_mark }
+
+data Joined {
+  fives: Int where 20 <= it <= 80 and it % 5 == 0,
+  even: u8 where it > 0 and it % 2 == 0 and it < 11,
+  halves: Tenths where it % 0.5 == 0 and -1_000.2 <= it <= 1_000.2,
+  float: F64 where 1.0 <= it <= 10.0 and it != 4.0,
+  narrowed: High where it >= 3.0 and it != 4.0,
+}
+
+test "a range can be joined to another condition by `and`" {
+  expect grades(Joined { fives: 20, even: 2, halves: -1000, float: 1.0, narrowed: 3.0 })
+    == [0, 0, 0, 0, 0]
+  expect grades(Joined { fives: 50, even: 6, halves: 0, float: 5.5, narrowed: 6.5 })
+    == [0.5, 0.5, 0.5, 0.5, 0.5]
+  expect grades(Joined { fives: 80, even: 10, halves: 1000, float: 10.0, narrowed: 10.0 })
+    == [1, 1, 1, 1, 1]
+}
+
+data Named { pace: Int where pass_mark <= it <= 80 and it % 5 == 0 }
+
+test "a joined range that can't be read isn't said to be missing" {
+  expect fields_of<Named>() fails BadField { field: "pace", fault: :joined_range, .. }
+}
+
+data OnRecord { fives: Scouting, even: Int, halves: Tenths, float: F64, narrow: F32 }
+  where fives >= 28 and fives % 5 == 0 and 1 <= even <= 11,
+    even % 2 == 0,
+    -1.2 <= halves <= 1.2,
+    halves % 0.5 == 0,
+    0.0 <= float <= 6.0 and float % 3.0 == 0.0 and 0.0 <= narrow <= 6.0 and narrow % 3.0 == 0.0
+
+test "a record's ranges and steps count as a field's own do" {
+  expect grades(OnRecord { fives: 30, even: 2, halves: -1, float: 0.0, narrow: 0.0 })
+    == [0, 0, 0, 0, 0]
+  expect grades(OnRecord { fives: 55, even: 6, halves: 0, float: 3.0, narrow: 3.0 })
+    == [0.5, 0.5, 0.5, 0.5, 0.5]
+  expect grades(OnRecord { fives: 80, even: 10, halves: 1, float: 6.0, narrow: 6.0 })
+    == [1, 1, 1, 1, 1]
+}
+
+data Members { pace: Scouting } where @pace >= 30 and @pace % 5 == 0
+
+test "a record's condition can write a field with an @" {
+  expect grades(Members { pace: 30 }) == [0]
+}
+
+data OddOnRecord { pace: Scouting, vision: Scouting } where is_odd(vision)
+data BlankOrHigh { pace: Scouting? } where if pace is some(mark) { mark >= 30 }
+
+test "a field is refused if its record may rule out one of its ends" {
+  expect fields_of<OddOnRecord>() fails BadField { field: "vision", fault: :record_rule, .. }
+  expect fields_of<BlankOrHigh>() fails BadField { field: "pace", fault: :record_rule, .. }
+}
 
 data AndIf { pace: Percent, potential: Percent? }
   where 20 <= pace <= 80 and if potential is some(p) { p >= pace }

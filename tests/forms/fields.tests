@@ -1,31 +1,9 @@
-// Forms are declared here, outside the package's modules, as a user's are.
+// Which of a form's fields are rated: the types that they can have, and the names that they're
+// pooled by.
 import calibrator { BadField, Form, fields_of }
 import ../samples { Scouting }
-
-fn ranges<F: Form>() -> Text {
-  fields_of<F>().map(field => "{field.name} {field.scale.low}..{field.scale.high}").join(", ")
-}
-
-const top_mark = 10
-
-data Declared {
-  by_type: Scouting,
-  by_field: Int where 1 <= it <= top_mark,
-  by_record: Int,
-  optional: Scouting?,
-  open: Int where 0 < it < 11,
-  in_steps: Stepped,
-} where -2 <= by_record <= 2
-
-type Stepped = Int where it >= 20, it <= 80, it % 5 == 0
-
-expect ranges<Declared>()
-  == "by_type 20..80, by_field 1..10, by_record -2..2, optional 20..80, open 1..10, in_steps 20..80"
-
-data Narrowed { by_child: Scouting where it >= 30, by_record: Scouting, looser: Scouting }
-  where by_record <= 70, 0 <= looser <= 100
-
-expect ranges<Narrowed>() == "by_child 30..80, by_record 20..70, looser 20..80"
+import ./helpers { With, grades, ranges }
+import ./private_types { Private }
 
 type Stars = distinct Int where 1 <= it <= 5
 type FromAHalf = Decimal(1) where 0.5 <= it <= 9.5
@@ -34,6 +12,33 @@ data Numbers { byte: u8 where 0 <= it <= 100, stars: Stars, tenths: FromAHalf, f
 type Open = F64 where -1_000.5 < it < 1e3
 
 expect ranges<Numbers>() == "byte 0..100, stars 1..5, tenths 0.5..9.5, float -1000.5..1000"
+
+// Each kind of whole number has its own lines in form.stet.
+data Wholes {
+  a: i8 where -128 <= it <= 127,
+  b: i16 where -9 < it < 9,
+  c: i32 where -9 < it < 9,
+  d: i128 where -9 < it < 9,
+  e: u16 where 0 < it < 18,
+  f: u32 where 0 < it < 18,
+  g: u64 where 0 < it < 18,
+  h: Size where 0 < it < 18,
+  i: SafeInt where -9 < it < 9,
+  j: Ascii where 0 < it < 18,
+}
+
+test "every kind of whole number is graded" {
+  expect grades(Wholes { a: -128, b: -8, c: -8, d: -8, e: 1, f: 1, g: 1, h: 1, i: -8, j: 1 })
+    == [0; 10]
+  expect grades(Wholes { a: 127, b: 8, c: 8, d: 8, e: 17, f: 17, g: 17, h: 17, i: 8, j: 17 })
+    == [1; 10]
+  expect grades(Wholes { a: -77, b: -4, c: -4, d: -4, e: 5, f: 5, g: 5, h: 5, i: -4, j: 5 })
+    == [0.2, 0.25, 0.25, 0.25, 0.25, 0.25, 0.25, 0.25, 0.25, 0.25]
+}
+
+test "a type that's private to the form's module is asked for its marks too" {
+  expect grades(Private { pace: 21, passing: 79 }) == [0, 1]
+}
 
 data Annotated { speed: Scouting, remarks: Text, age: Int }
 
@@ -44,37 +49,8 @@ Annotated is Form {
 
 expect ranges<Annotated>() == "pace 20..80"
 
-// Its second field is the one under test.
-data With<T> { pace: Scouting, vision: T }
-
-type AtLeast = Int where it >= 1
-type AtMost = u8 where it <= 100
-type Single = Int where it == 5
-type Vast = F64 where -1e308 <= it <= 1e308
-type Gapped = Int where 1 <= it <= 5 or it == 9
 type Short = Text where 1 <= it.size <= 10
 type Sprint = Duration where 4s <= it <= 6s
-
-test "a field with no declared range is refused by name" {
-  expect fields_of<With<Int>>() fails BadField { form: "With", field: "vision", fault: :no_range }
-  expect fields_of<With<F64>>() fails BadField { field: "vision", fault: :no_range, .. }
-  expect fields_of<With<Int?>>() fails BadField { field: "vision", fault: :no_range, .. }
-  expect fields_of<With<Gapped>>() fails BadField { field: "vision", fault: :no_range, .. }
-  expect fields_of<With<AtLeast>>() fails BadField { field: "vision", fault: :no_high_end, .. }
-}
-
-test "what a type can hold isn't taken for a rating scale" {
-  expect fields_of<With<u8>>() fails BadField { field: "vision", fault: :no_range, .. }
-  expect fields_of<With<Size>>() fails BadField { field: "vision", fault: :no_range, .. }
-  expect fields_of<With<SafeInt>>() fails BadField { field: "vision", fault: :no_range, .. }
-  expect fields_of<With<Ascii>>() fails BadField { field: "vision", fault: :no_range, .. }
-  expect fields_of<With<AtMost>>() fails BadField { field: "vision", fault: :no_low_end, .. }
-}
-
-test "a range with no usable width is refused" {
-  expect fields_of<With<Single>>() fails BadField { field: "vision", fault: :unusable_range, .. }
-  expect fields_of<With<Vast>>() fails BadField { field: "vision", fault: :unusable_range, .. }
-}
 
 test "a field that isn't a number is refused, and not left out" {
   expect fields_of<With<Short>>() fails BadField { field: "vision", fault: :not_a_number, .. }

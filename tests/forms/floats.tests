@@ -1,4 +1,5 @@
-// The compiler gives an end as it prints, which doesn't say whether a constant is an F32 or an F64.
+// Ends that may be of the other float type. The compiler gives an end as it prints, which doesn't
+// say whether a constant is an F32 or an F64.
 import calibrator { BadField, Form, Pool, fields_of }
 import ./helpers { Narrow, One, Tenths, Wide, expect_floats_spread, grades }
 

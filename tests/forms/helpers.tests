@@ -1,16 +1,33 @@
 // What the tests of forms share. They declare their forms outside the package's modules, as a user
-// does.
-import calibrator { Form, Grade, Pool }
-import ../samples { file }
+// does. A new test goes in the first of these files that fits its form:
+// - chains.tests, if a comparison runs through several fields or a fallback.
+// - floats.tests, if it matters whether an end is an F32 or an F64.
+// - filters.tests, if it's about a condition that declares no range.
+// - conditions.tests, if it's about finding a range among other conditions.
+// - ranges.tests, if it's about the ends of one field's range.
+// - fields.tests, if it's about a field's type or name, or what a refusal says.
+import calibrator { Form, Grade, Pool, fields_of }
+import ../samples { Scouting, file }
 
 pub data One<T> { pace: T }
+
+// Its second field is the one under test.
+pub data With<T> { pace: Scouting, vision: T }
 
 pub type Tenths = Decimal(1)
 pub type Wide = F64 where 0.0 <= it <= 2.0
 pub type Narrow = F32 where 0.0 <= it <= 2.0
 
+// Its lowest mark is too many floats away from its low end to be found.
+pub type High = F64 where 1.0 <= it <= 10.0, is_high(it)
+fn is_high(mark: F64) -> Bool { mark >= 3.0 }
+
 pub const pass_mark = 33
 pub fn is_odd(mark: Int) -> Bool { mark % 2 != 0 }
+
+pub fn ranges<F: Form>() -> Text {
+  fields_of<F>().map(field => "{field.name} {field.scale.low}..{field.scale.high}").join(", ")
+}
 
 // Files a form in a new pool, and returns the grade of each field that's filled in.
 pub fn grades(form: any Form) -> List<Grade> {
