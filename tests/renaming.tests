@@ -172,3 +172,32 @@ test "a renamed scout is ready for more reports, and the old name's ids find not
   expect pool.rename_scout(anne, "Bo") fails :unknown_scout
   expect reports_filed(pool) == Map.of_pairs([("Ann", 2), ("Anne", 0)])
 }
+
+test "a rename there and back revives a report's first id, but neither of the player's" {
+  var pool = Pool.new()
+  report = file(edit pool, "Ann", "Kia", Youth { pace: 80 })
+  first = player(pool, "Kia")
+  second = pool.rename_player(first, "Kai")
+  expect not pool.has_report(report)
+
+  third = pool.rename_player(second, "Kia")
+  expect pool.player_of(report) == third
+  expect pool.player_name(first) is none and pool.player_name(second) is none
+}
+
+test "a join that's tried on a copy leaves the original as it was" {
+  var pool = paces([("Ann", "Kai", 80)])
+  report = file(edit pool, "ann", "Kai", Youth { pace: 60 })
+  var trial = copy pool
+  _ = trial.rename_scout(scout(trial, "ann"), "Ann")
+
+  joined = trial.calibrate_on_shared_players(prior_players: 1)
+  expect joined.scouts["Ann"].reports == 2 and joined.scouts["Ann"].leniency == 0
+  expect joined.circles == [["Ann"]]
+  expect not trial.has_report(report)
+
+  apart = pool.calibrate_on_shared_players(prior_players: 1)
+  expect apart.scouts["Ann"].leniency == 0.1 and apart.scouts["ann"].leniency == -0.1
+  expect apart.circles == [["Ann", "ann"]]
+  expect pool.has_report(report)
+}

@@ -69,6 +69,16 @@ test "a sum between numbers is refused by name" {
   expect fields_of<SumInside>() fails BadField { field: "ceiling", fault: :record_rule, .. }
 }
 
+data SumAtFarEnd { floor: Percent, ceiling: Percent } where 20 <= floor <= ceiling <= floor + 30
+
+data NumberApart { floor: Percent, ceiling: Percent }
+  where 20 <= floor and floor <= ceiling <= floor + 30
+
+test "so is a sum at the far end from a number, unless the number is compared on its own" {
+  expect fields_of<SumAtFarEnd>() fails BadField { field: "floor", fault: :record_rule, .. }
+  expect grades(NumberApart { floor: 40, ceiling: 70 }) == [0.25, 0.7]
+}
+
 data OptionalSum { floor: Percent, ceiling: Percent? }
   where 20 <= floor <= (ceiling else floor) - 10 <= 80
 

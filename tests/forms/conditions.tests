@@ -130,6 +130,21 @@ test "a branch on a single field refuses it after `and`, as it does alone" {
   expect fields_of<BranchOnOne>() fails BadField { field: "potential", fault: :record_rule, .. }
 }
 
+data AndBranch { floor: Percent, ceiling: Percent }
+  where floor <= ceiling and if ceiling > 50 { ceiling % 5 == 0 }
+
+data CommaBranch { floor: Percent, ceiling: Percent }
+  where floor <= ceiling, if ceiling > 50 { ceiling % 5 == 0 }
+
+data FieldBranch { floor: Percent, ceiling: Percent where if it > 50 { it % 5 == 0 } }
+  where floor <= ceiling
+
+test "a branch on a single field refuses it beside a filter, unless it's put on the field" {
+  expect fields_of<AndBranch>() fails BadField { field: "ceiling", fault: :record_rule, .. }
+  expect fields_of<CommaBranch>() fails BadField { field: "ceiling", fault: :record_rule, .. }
+  expect grades(FieldBranch { floor: 40, ceiling: 70 }) == [0.4, 0.7]
+}
+
 data Keywords { match: Percent, in: Percent, pace: Percent }
   where 20 <= @match <= 80 and @in >= 20 and 20 <= pace <= 80
 

@@ -1,14 +1,14 @@
 // Which of a form's fields are rated: the types that they can have, and the names that they're
 // pooled by.
 import calibrator { BadField, Form, fields_of }
-import ../samples { Scouting }
+import ../samples { Percent, Scouting }
 import ./helpers { With, grades, ranges }
-import ./private_types { Private }
+import ./private_types { Private, four_points, four_stars }
 
-type Stars = distinct Int where 1 <= it <= 5
+type OutOfFive = distinct Int where 1 <= it <= 5
 type FromAHalf = Decimal(1) where 0.5 <= it <= 9.5
 
-data Numbers { byte: u8 where 0 <= it <= 100, stars: Stars, tenths: FromAHalf, float: Open }
+data Numbers { byte: u8 where 0 <= it <= 100, stars: OutOfFive, tenths: FromAHalf, float: Open }
 type Open = F64 where -1_000.5 < it < 1e3
 
 expect ranges<Numbers>() == "byte 0..100, stars 1..5, tenths 0.5..9.5, float -1000.5..1000"
@@ -38,6 +38,11 @@ test "every kind of whole number is graded" {
 
 test "a type that's private to the form's module is asked for its marks too" {
   expect grades(Private { pace: 21, passing: 79 }) == [0, 1]
+}
+
+test "a private distinct or Decimal type can be filed elsewhere, if its form's line is `pub`" {
+  expect grades(four_stars()) == [0.75]
+  expect grades(four_points()) == [0.75]
 }
 
 data Annotated { speed: Scouting, remarks: Text, age: Int }
@@ -71,4 +76,21 @@ test "each field needs a name of its own" {
 test "a refusal's message names the form and the field" {
   refusal = BadField { form: "Youth", field: "vision", fault: :no_range }
   expect "{refusal}" == "Youth.vision has no declared range"
+}
+
+// Returns what a form's refusal would say if the form were called Tryout.
+fn message_for<F: Form>() -> Text {
+  ranges<F>() catch refusal { "{BadField { ..refusal, form: "Tryout" }}" }
+}
+
+data OnlyLow { pace: Int where it >= 1 }
+data OnlyHigh { pace: Int where it <= 10 }
+data Remarked { pace: Percent, remarks: Text }
+
+test "a refusal's message says what's wrong with the field" {
+  expect message_for<OnlyLow>() == "Tryout.pace has no declared range, only a low end"
+  expect message_for<OnlyHigh>() == "Tryout.pace has no declared range, only a high end"
+  expect message_for<Remarked>()
+    == "Tryout.remarks isn't a number, so it has no range; skip it if it isn't a rating"
+  expect message_for<Twice>() == "Tryout.speed is pooled by the same name as an earlier field"
 }

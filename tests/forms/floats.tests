@@ -113,3 +113,11 @@ test "a constant isn't taken for a literal because the other end has its digits"
   expect grades(MirroredLiteral { pace: 0.0 }) == [0.5]
   expect grades(MirroredLiteral { pace: 1.1 }) == [1]
 }
+
+data OwnOnRecord { pace: F64 } where -1.1 <= pace <= wide_up
+data OwnOnField { pace: F64 where -1.1 <= it <= wide_up }
+
+test "a constant of the field's own type is refused on the record, and accepted on the field" {
+  expect fields_of<OwnOnRecord>() fails BadField { field: "pace", fault: :record_rule, .. }
+  expect grades(OwnOnField { pace: 0.0 }) == [0.5]
+}

@@ -1,6 +1,6 @@
 // Where one field's range comes from, which marks are its 0 and its 1, and when it has no range.
-import calibrator { BadField, fields_of }
-import ../samples { Scouting }
+import calibrator { BadField, Form, fields_of }
+import ../samples { Percent, Scouting }
 import ./helpers {
   High, One, Tenths, With, expect_wholes_spread, grades, is_odd, pass_mark, ranges,
 }
@@ -25,6 +25,39 @@ data Narrowed { by_child: Scouting where it >= 30, by_record: Scouting, looser: 
   where by_record <= 70, 0 <= looser <= 100
 
 expect ranges<Narrowed>() == "by_child 30..80, by_record 20..70, looser 20..80"
+
+data League { low: Int, high: Int }
+
+const low = 20
+const high = 80
+const pro = League { low: 20, high: 80 }
+const top: F64 = 5.0
+const bottom = -top
+
+data ByConstants { pace: Int where low <= it <= high }
+data ByNegated { pace: F64 where -top <= it <= top }
+
+test "an end can be a constant" {
+  expect grades(ByConstants { pace: 35 }) == [0.25]
+  expect grades(ByNegated { pace: 2.5 }) == [0.75]
+}
+
+data ByLeague { pace: Int where pro.low <= it <= pro.high }
+data PercentByLeague { pace: Percent where pro.low <= it <= pro.high }
+data ByWorkedOut { pace: F64 where bottom <= it <= top }
+
+test "a constant that can't be read declares no range, but narrows one that's declared" {
+  expect fields_of<ByLeague>() fails BadField { field: "pace", fault: :no_range, .. }
+  expect fields_of<ByWorkedOut>() fails BadField { field: "pace", fault: :no_range, .. }
+  expect grades(PercentByLeague { pace: 35 }) == [0.25]
+}
+
+type Claimed { pace: Percent }
+  claim 20 <= @pace <= 80
+
+Claimed is Form { may read }
+
+test "a record's claim isn't a range" { expect grades(Claimed { pace: 20 }) == [0.2] }
 
 type Fives = Scouting where it >= 30 and it % 5 == 0
 type Even = Int where 1 <= it <= 10, it % 2 == 0
