@@ -1,6 +1,12 @@
-fn limits_in(source: Str) -> Text {
-  shown(of_type([Rule { message: none, source, range: none }]))
+// The compiler only gives a range for a condition that's nothing else.
+fn rule(source: Str, range: Range? = none) -> Rule { Rule { message: none, source, range } }
+
+// Returns the limits on pace, in a record of pace, vision and passing.
+fn of_pace(only: Rule) -> List<Limit>? {
+  of_field("pace", ["pace", "vision", "passing"], [], [only])
 }
+
+fn limits_in(source: Str) -> Text { shown(of_type([rule(source)])) }
 
 fn shown(limits: [Limit]) -> Text {
   limits
@@ -49,10 +55,7 @@ test "a bracket in quotes hides nothing" {
   expect limits_in("sign_of(it) != '(' and name_of(it) != `\\` and 1 <= it") == "part, part, from 1"
 }
 
-fn pace_limits_in(source: Str) -> Text {
-  rule = Rule { message: none, source, range: none }
-  shown(of_field("pace", ["pace", "vision"], [], [rule]) else return "refused")
-}
+fn pace_limits_in(source: Str) -> Text { shown(of_pace(rule(source)) else return "refused") }
 
 test pace_limits_in {
   "pace >= 30 and vision <= 70"                => "from 30"
@@ -139,9 +142,10 @@ type Condition =
   | branch(Branch, Digit)
   | unreadable(Unreadable)
 
-data Spelled { condition: Condition, is_tight: Bool, prefix: Prefix }
+// A condition, with how its spaces and its fields are written.
+data StyledCondition { condition: Condition, is_tight: Bool, prefix: Prefix }
 
-fn Spelled.source(self) -> Text {
+fn StyledCondition.source(self) -> Text {
   source = match @condition {
     :from(low) => "$pace >= {low}"
     :to(high) => "$pace#<=#{high}"
@@ -179,11 +183,12 @@ fn Limit.allows(self, mark: Int) -> Bool {
 
 fn whole(words: Str) -> Int { words.to_int() else panic("{words} is a whole number") }
 
-type Conditions = List<Spelled> where 1 <= it.size <= 3
+type Conditions = List<StyledCondition> where 1 <= it.size <= 3
+
+fn joined(all: Conditions) -> Text { all.map(one => one.source()).join(" and ") }
 
 test "a field's limits allow just what its record does, or it's refused" (all: Conditions) {
-  rule = Rule { message: none, source: all.map(one => one.source()).join(" and "), range: none }
-  found = of_field("pace", ["pace", "vision"], [], [rule])
+  found = of_pace(rule(joined(all)))
   expect (found is none) == all.any(one => one.condition is :unreadable(_))
 
   limits = found else return
@@ -193,8 +198,7 @@ test "a field's limits allow just what its record does, or it's refused" (all: C
 }
 
 test "nothing beside an `or` gives an end" (all: Conditions, is_first: Bool) {
-  joined = all.map(one => one.source()).join(" and ")
-  source = if is_first { "{joined} or vision == 0" } else { "vision == 0 or {joined}" }
+  source = if is_first { "{joined(all)} or vision == 0" } else { "vision == 0 or {joined(all)}" }
   expect pace_limits_in(source) == ""
 }
 
@@ -208,8 +212,8 @@ table Middle | terms: Str {
   absent     | "vision,passing"
 }
 
-// The ways that a field, `F`, can be a term of a chain.
-table Spelling | source: Str {
+// The fallbacks that a field, `F`, can have as a term of a chain.
+table Fallback | source: Str {
   bare         | "F"
   number       | "(F else 0)"
   constant     | "(F else limit)"
@@ -222,18 +226,19 @@ table Spelling | source: Str {
   nested       | "(((F else pace) else 5))"
 }
 
-data Side { number: Digit, is_open: Bool, is_constant: Bool }
+// The number or the constant at one end of a chain.
+data ChainEnd { number: Digit, is_open: Bool, is_constant: Bool }
 
 data Chain {
-  low: Side?,
+  low: ChainEnd?,
   middle: Middle,
-  terms: [Spelling; 3],
+  fallbacks: [Fallback; 3],
   is_strict: Bool,
-  high: Side?,
+  high: ChainEnd?,
   is_descending: Bool,
 }
 
-fn Side.term(self) -> Text {
+fn ChainEnd.term(self) -> Text {
   if @is_constant { "limit" } else { "{@number}" }
 }
 
@@ -246,7 +251,7 @@ fn Chain.source(self) -> Text {
   if @low is some(low) { parts += [low.term(), @sign(low.is_open)] }
   for at, term in @middle.terms.split(',').list() {
     if at > 0 { parts.push(@sign(@is_strict)) }
-    parts.push(if term.has(' ') { term } else { @terms[at].source.replace("F", term) })
+    parts.push(if term.has(' ') { term } else { @fallbacks[at].source.replace("F", term) })
   }
 
   if @high is some(high) { parts += [@sign(high.is_open), high.term()] }
@@ -264,8 +269,7 @@ fn Chain.encloses(self, mark: Int) -> Bool {
 }
 
 test "a field in a chain has the range that's around it, or it's refused" (chain: Chain) {
-  rule = Rule { message: none, source: chain.source(), range: none }
-  found = of_field("pace", ["pace", "vision", "passing"], [], [rule])
+  found = of_pace(rule(chain.source()))
 
   // Here pace can only be in a fallback.
   if chain.middle == :absent {
@@ -312,15 +316,15 @@ test "a chain with a field in every term limits none, unless it's all on one" (
 }
 
 // The ways to write an end, whose size is `N`, in a condition that the compiler gives a range for.
-table Written  | source: Str  | sign: Str | is_literal: Bool {
-  plain        | "N"          | ""        | true
-  negative     | "-N"         | "-"       | true
-  bracketed    | "(N)"        | ""        | true
-  negated      | "-(N)"       | "-"       | true
-  constant     | "top"        | ""        | false
-  low_constant | "bottom"     | "-"       | false
-  imported     | "limits.top" | ""        | false
-  negated_name | "-(top)"     | "-"       | false
+table EndSyntax | source: Str  | sign: Str | is_literal: Bool {
+  plain         | "N"          | ""        | true
+  negative      | "-N"         | "-"       | true
+  bracketed     | "(N)"        | ""        | true
+  negated       | "-(N)"       | "-"       | true
+  constant      | "top"        | ""        | false
+  low_constant  | "bottom"     | "-"       | false
+  imported      | "limits.top" | ""        | false
+  negated_name  | "-(top)"     | "-"       | false
 }
 
 table Layout | source: Str {
@@ -330,22 +334,23 @@ table Layout | source: Str {
   swapped    | "(HIGH >= $pace) and (LOW <= $pace)"
 }
 
-data Drawn { written: Written, is_large: Bool }
+// An end of such a range, whose size is 1.1 or 1_000.1.
+data RangeEnd { syntax: EndSyntax, is_large: Bool }
 
-fn Drawn.digits(self) -> Str {
+fn RangeEnd.digits(self) -> Str {
   if @is_large { "1_000.1" } else { "1.1" }
 }
 
-fn Drawn.source(self) -> Text { @written.source.replace("N", @digits()) }
+fn RangeEnd.source(self) -> Text { @syntax.source.replace("N", @digits()) }
 
 test "an end is a literal just when it's written as one" (
-  low: Drawn,
-  high: Drawn,
+  low: RangeEnd,
+  high: RangeEnd,
   layout: Layout,
   prefix: Prefix,
 ) {
   source = layout.source.replace("LOW", low.source()).replace("HIGH", high.source())
-  (low_words, high_words) = (low.written.sign + low.digits(), high.written.sign + high.digits())
+  (low_words, high_words) = (low.syntax.sign + low.digits(), high.syntax.sign + high.digits())
   on_type = Range {
     part: "",
     unit: :number,
@@ -354,14 +359,13 @@ test "an end is a literal just when it's written as one" (
   }
 
   expected: List<Limit> = [
-    :low(End { words: low_words, is_open: false, is_literal: low.written.is_literal }),
-    :high(End { words: high_words, is_open: false, is_literal: high.written.is_literal }),
+    :low(End { words: low_words, is_open: false, is_literal: low.syntax.is_literal }),
+    :high(End { words: high_words, is_open: false, is_literal: high.syntax.is_literal }),
   ]
 
   with_it = source.replace("$pace", "it")
-  expect of_type([Rule { message: none, source: with_it, range: on_type }]) == expected
+  expect of_type([rule(with_it, on_type)]) == expected
 
   with_field = source.replace("$", prefix.source)
-  rule = Rule { message: none, source: with_field, range: Range { ..on_type, part: "pace" } }
-  expect of_field("pace", ["pace"], [], [rule]) == expected
+  expect of_pace(rule(with_field, Range { ..on_type, part: "pace" })) == expected
 }
