@@ -2,7 +2,9 @@
 // that's only a range, and just the source of any other, so those are read here.
 
 import type_parts { Range, Rule }
-import ./words { word_for, words_in }
+import ./chains { links_in }
+import ./conditions { split_at_and }
+import ./words { is_number, word_for, words_in }
 
 pub type Limit =
   | low(End)
@@ -74,76 +76,6 @@ pub fn of_field(field: Str, all_fields: [Str], f32_fields: [Str], rules: [Rule])
   limits
 }
 
-// A condition that either is written in the source, or follows from what is. `fallback` has the
-// words of any fallbacks that were left out of it.
-data Link { words: List<Text>, is_written: Bool, fallback: List<Text> = [] }
-
-// Returns a comparison of each term in a chain with each later one, so that both ends of
-// `20 <= floor <= ceiling <= 80` reach both fields. In a chain on several fields, two terms that
-// both have a field are only a filter, and are left out. Any other condition is its own only link.
-fn links_in(condition: [Text], fields: [Text]) -> List<Link> {
-  outer = outer_positions(condition)
-  signs = outer.filter(at => condition[at] is "<" | "<=" | ">" | ">=" | "==")
-  if signs.is_empty() or outer.any(at => condition[at] is "or" | "not") {
-    return [Link { words: copy condition, is_written: true }]
-  }
-
-  terms = List.filled_by(signs.size + 1, at => {
-    start = if at == 0 { 0 } else { signs[at - 1] + 1 }
-    written = condition[start..(signs.get(at) else condition.size)]
-    term = term_of(written, fields)
-
-    // Outside a chain, a sum such as `(pace else speed) + 5` is on both of its fields.
-    if signs.size == 1 and term.words.size > 1 { Term { words: copy written } } else { term }
-  })
-
-  is_on_several = fields.count(field => condition.has(field)) > 1
-  has_field = terms.map(term => term.words.any(word => fields.has(word)))
-
-  var links = List<Link>()
-  for first, after_left in signs {
-    for last in first..signs.size {
-      if is_on_several and has_field[first] and has_field[last + 1] { continue }
-      (left, right) = (terms[first], terms[last + 1])
-
-      // An end is open or closed by the sign that's next to it.
-      sign = if left.words is [word] and is_number(word) { after_left } else { signs[last] }
-      links.push(Link {
-        words: left.words + condition[sign..=sign] + right.words,
-        is_written: first == last,
-        fallback: left.fallback + right.fallback,
-      })
-    }
-  }
-
-  links
-}
-
-data Term { words: List<Text>, fallback: List<Text> = [] }
-
-// Reads a term of a chain, in which each `(field else fallback)` stands for its field.
-fn term_of(written: [Text], fields: [Text]) -> Term {
-  var words = List<Text>(), fallback = List<Text>(), opens = List<Size>()
-  for word in written {
-    if word == "(" { opens.push(words.size) }
-    if word == ")" and opens.pop() is some(open) and stands_for_field(words[open + 1..], fields) {
-      fallback.extend(words.split_off(open + 2).filter(cut => cut != "else"))
-      _ = words.remove(open)
-    } else {
-      words.push(word)
-    }
-  }
-
-  Term { words, fallback }
-}
-
-// Takes what's between two parentheses. With a comma, that's a tuple or a call's arguments.
-fn stands_for_field(inside: [Text], fields: [Text]) -> Bool {
-  inside is [_] | [_, "else", ..]
-    and fields.has(inside[0])
-    and outer_positions(inside).all(at => inside[at] != ",")
-}
-
 fn ends_of(range: Range, condition: [Text], name: Str) -> List<Limit> {
   var limits = List<Limit>()
   if range.unit != :number { return limits }
@@ -197,54 +129,4 @@ fn compared(left: Str, sign: Str, right: Str, name: Str, is_literal: Bool) -> Li
   }
 
   none
-}
-
-// A constant may be named `inf` or `nan`, which would pass for a float.
-fn is_number(word: Str) -> Bool {
-  word.trim_prefix("-").get(0) is some('0'..='9') and word.replace("_", "").to_float() is not none
-}
-
-// Returns the conditions that all have to hold for this one to. `and` only says so where it's the
-// outermost operator, and so not beside an `or`, or in an `if` or a `match`.
-fn split_at_and(words: [Text]) -> List<[Text]> {
-  claim terminates
-
-  outer = outer_positions(words)
-
-  // allow(deep-input): it only goes as deep as a condition in the program's own source
-  if outer.size == 2 and words[0] == "(" { return split_at_and(words[1..words.size - 1]) }
-  if outer.any(at => words[at] == "or") { return [words] }
-
-  at = outer.first_where(at => words[at] == "and") else return [words]
-  split_at_and(words[..at]) + split_at_and(words[at + 1..])
-}
-
-// Returns the position of each word that isn't between brackets, or in a head. A head runs from an
-// `if`, a `match` or the first `in` of an `every` to the brace that opens its block.
-fn outer_positions(words: [Text]) -> List<Size> {
-  var positions = List<Size>(), heads = List<Text>(), previous = ""
-  for at in unbracketed_positions(words) {
-    word = words[at]
-    if word == "\{" and previous != "else" and not is_type(previous) { _ = heads.pop() }
-    if heads.is_empty() { positions.push(at) }
-    if word is "if" | "match" or word == "in" and heads.last() != "in" { heads.push(word) }
-
-    // Type arguments may come between a record's type and its braces.
-    if word is not "[" | "]" { previous = word }
-  }
-
-  positions
-}
-
-fn is_type(word: Str) -> Bool { word.trim_prefix(".").get(0) is some('A'..='Z') }
-
-fn unbracketed_positions(words: [Text]) -> List<Size> {
-  var positions = List<Size>(), depth = 0
-  for at, word in words {
-    if word is ")" | "]" | "}" { depth -= 1 }
-    if depth == 0 { positions.push(at) }
-    if word is "(" | "[" | "\{" { depth += 1 }
-  }
-
-  positions
 }

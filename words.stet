@@ -17,6 +17,11 @@ pub fn word_for(field: Str) -> Text {
   if field is "and" | "or" | "not" | "if" | "else" | "match" | "in" { "@{field}" } else { field }
 }
 
+// A constant may be named `inf` or `nan`, which would pass for a float.
+pub fn is_number(word: Str) -> Bool {
+  word.trim_prefix("-").get(0) is some('0'..='9') and word.replace("_", "").to_float() is not none
+}
+
 const spaces = ascii_set(" \t\r\n")
 const name_chars = ascii_set_where(c => c is 'a'..='z' | 'A'..='Z' | '0'..='9' | '_')
 const closers = ascii_set(")]}\"'`")
