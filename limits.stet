@@ -67,7 +67,7 @@ pub fn of_field(field: Str, all_fields: [Str], f32_fields: [Str], rules: [Rule])
           // An F32 with an F64 for its fallback is an F64, and so is a literal that's beside it.
           may_widen =
             f32s.has(name) and link.fallback.any(word => not f32s.has(word) and not is_number(word))
-          limits.extend(try read(link.words, name, link.is_written and not may_widen))
+          limits.extend(try read(link.words, name, link.is_direct and not may_widen))
         }
       }
     }
