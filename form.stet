@@ -3,6 +3,7 @@
 import type_parts { Optional }
 import ./limits { End, Limit }
 import ./scale { Grade, Scale, is_scale }
+import ./widths
 
 // A record whose fields are rated. A `data` record is one as it stands.
 pub trait Form reads {
@@ -130,22 +131,22 @@ fn Declaration.scale(self) -> Scale fails BadField {
   }
 }
 
-fn finding_for<T: Mark>(from_record: List<Limit>?) -> Finding {
+fn finding_for<T: Mark>(from_record: List<Limit>?, f32_fields: [Str]) -> Finding {
   if not T.is_number() { return :refused(:not_a_number) }
 
   on_record = from_record else return :refused(:record_rule)
-  if T.float_bits() is not none {
-    check_float_ends<T>(on_record) catch fault { return :refused(fault) }
-  }
-
+  check_float_ends<T>(on_record, f32_fields) catch fault { return :refused(fault) }
   :usable(scale_of<T>(T.limits() + on_record) catch fault { return :refused(fault) })
 }
 
 // An end is read as a float of the field's own type. If it's really of the other type, the field
 // may allow marks just beyond what was read. A type can be asked if it does, but a record can't.
-fn check_float_ends<T: Mark>(on_record: [Limit]) fails Fault {
-  if on_record.any(limit => limit is :low(end) | :high(end) and end.depends_on_width()) {
-    fail Fault.record_rule
+fn check_float_ends<T: Mark>(on_record: [Limit], f32_fields: [Str]) fails Fault {
+  bits = T.float_bits() else return
+  for limit in on_record {
+    if limit is :low(end) | :high(end) and widths.is_uncertain(end, bits == 32, f32_fields) {
+      fail Fault.record_rule
+    }
   }
 
   for limit in T.limits() {
@@ -155,7 +156,8 @@ fn check_float_ends<T: Mark>(on_record: [Limit]) fails Fault {
       else => continue
     }
 
-    if end.depends_on_width() and T.at_rank(bound_at<T>(end, inward).rank - inward) is not none {
+    if widths.is_uncertain(end, bits == 32, f32_fields)
+        and T.at_rank(bound_at<T>(end, inward).rank - inward) is not none {
       fail Fault.mixed_floats
     }
   }
@@ -194,8 +196,8 @@ fn scale_of<T: Mark>(found: [Limit]) -> Scale fails Fault {
 type Bound { written: F64, rank: i128 }
 
 fn bound_at<T: Mark>(end: End, inward: Int) -> Bound fails Fault {
-  written = T.read_end(end.words.replace("_", "")) else fail Fault.unusable_range
-  rank = rank_of<T>(end.words)
+  written = T.read_end(end.number.replace("_", "")) else fail Fault.unusable_range
+  rank = rank_of<T>(end.number)
   Bound { written, rank: if end.is_open { rank + inward } else { rank } }
 }
 
@@ -224,11 +226,11 @@ fn first_allowed<T: Mark>(from: i128, to: i128, steps: [i128]) -> F64? {
 
 every record of Mark is Form {
   fn declarations() -> List<Declaration> {
-    var names = List<Str>(), f32_names = List<Str>(), declarations = List<Declaration>()
+    var names = List<Str>(), f32_fields = List<Str>(), declarations = List<Declaration>()
     names.extend(Self.facts.skipped)
     for part<T> in Self {
       names.push(part.name)
-      if T.float_bits() == 32 { f32_names.push(part.name) }
+      if T.float_bits() == 32 { f32_fields.push(part.name) }
     }
 
     for part<T> in Self {
@@ -236,7 +238,7 @@ every record of Mark is Form {
         form: Self.facts.name,
         field: part.name,
         name: part.note else part.name,
-        finding: finding_for<T>(limits.of_field(part.name, names, f32_names, Self.facts.rules)),
+        finding: finding_for<T>(limits.of_field(part.name, names, Self.facts.rules), f32_fields),
       })
     }
 

@@ -2,7 +2,7 @@
 // that's only a range, and just the source of any other, so those are read here.
 
 import type_parts { Range, Rule }
-import ./chains { links_in }
+import ./chains { Link, links_in }
 import ./conditions { split_at_and }
 import ./words { is_number, word_for, words_in }
 
@@ -14,14 +14,15 @@ pub type Limit =
   | unread
   | unread_part
 
-// `words` is a number. A literal that's compared with the value has the value's type, while any
-// other end, such as a constant or a literal further along a chain, may have another.
-pub data End { words: Text, is_open: Bool, is_literal: Bool }
+pub data End { number: Text, is_open: Bool, origin: Origin }
 
-// Returns true if this end could be an F32 or an F64, and would be a different number as each.
-pub fn End.depends_on_width(self) -> Bool {
-  not @is_literal and @words.to_f32().map(narrow => F64(narrow)) != @words.to_float()
-}
+// How an end was written.
+pub type Origin =
+  // A literal that's next to the value. It has the words of the value's fallback, if there's one.
+  | literal(List<Text>)
+  // A literal further along a chain.
+  | distant_literal
+  | constant
 
 // Returns the limits that a type's own rules put on it.
 pub fn of_type(rules: [Rule]) -> List<Limit> {
@@ -35,7 +36,7 @@ pub fn of_type(rules: [Rule]) -> List<Limit> {
 
     conditions = split_at_and(words)
     for condition in conditions {
-      limits.extend(read(condition, "it", is_literal: true)
+      limits.extend(read(condition, "it", :literal([]))
         else [if conditions.size > 1 { :unread_part } else { :unread }])
     }
   }
@@ -46,11 +47,9 @@ pub fn of_type(rules: [Rule]) -> List<Limit> {
 // Returns the limits that a record's rules put on one of its fields, or none if one can't be read.
 // A type can be asked which values it allows, but a record can't, so nothing may be passed over.
 // The exception is a condition between several fields, which is taken to limit none of them.
-// `f32_fields` are those of `all_fields` that are known to be F32s.
-pub fn of_field(field: Str, all_fields: [Str], f32_fields: [Str], rules: [Rule]) -> List<Limit>? {
+pub fn of_field(field: Str, all_fields: [Str], rules: [Rule]) -> List<Limit>? {
   name = word_for(field)
   names = all_fields.map(other => word_for(other))
-  f32s = f32_fields.map(other => word_for(other))
 
   var limits = List<Limit>()
   for rule in rules {
@@ -64,16 +63,17 @@ pub fn of_field(field: Str, all_fields: [Str], f32_fields: [Str], rules: [Rule])
       if not condition.has(name) { continue }
       for link in links_in(condition, names) {
         if names.all(other => link.words.has(other) == (other == name)) {
-          // An F32 with an F64 for its fallback is an F64, and so is a literal that's beside it.
-          may_widen =
-            f32s.has(name) and link.fallback.any(word => not f32s.has(word) and not is_number(word))
-          limits.extend(try read(link.words, name, link.is_direct and not may_widen))
+          limits.extend(try read(link.words, name, origin_in(link)))
         }
       }
     }
   }
 
   limits
+}
+
+fn origin_in(link: Link) -> Origin {
+  if link.is_direct { :literal(link.fallback) } else { :distant_literal }
 }
 
 fn ends_of(range: Range, condition: [Text], name: Str) -> List<Limit> {
@@ -89,30 +89,30 @@ fn ends_of(range: Range, condition: [Text], name: Str) -> List<Limit> {
 fn end_in(condition: [Text], end: type_parts.End, name: Str, side: Str) -> End {
   words = condition.filter(word => word is not "(" | ")" | "-")
 
-  var is_literal = true
+  var origin: Origin = :literal([])
   for at, sign in words {
     if sign is not "<" | "<=" | ">" | ">=" { continue }
     (bound, subject) = if sign.starts_with(side) { (at - 1, at + 1) } else { (at + 1, at - 1) }
-    if words[subject] == name and not is_number(words[bound]) { is_literal = false }
+    if words[subject] == name and not is_number(words[bound]) { origin = :constant }
   }
 
-  End { words: end.words, is_open: end.is_open, is_literal }
+  End { number: end.words, is_open: end.is_open, origin }
 }
 
 // Reads a condition that compares `name` with plain numbers, or makes it a multiple of one.
-fn read(condition: [Text], name: Str, is_literal: Bool) -> List<Limit>? {
+fn read(condition: [Text], name: Str, origin: Origin) -> List<Limit>? {
   match condition {
     [left, "%", step, "==", "0" | "0.0"] if left == name and is_number(step) => [:multiple_of(step)]
-    [left, sign, right] => [try compared(left, sign, right, name, is_literal)]
+    [left, sign, right] => [try compared(left, sign, right, name, origin)]
     [left, first, middle, second, right] => [
-      try compared(left, first, middle, name, is_literal),
-      try compared(middle, second, right, name, is_literal),
+      try compared(left, first, middle, name, origin),
+      try compared(middle, second, right, name, origin),
     ]
     else => none
   }
 }
 
-fn compared(left: Str, sign: Str, right: Str, name: Str, is_literal: Bool) -> Limit? {
+fn compared(left: Str, sign: Str, right: Str, name: Str, origin: Origin) -> Limit? {
   (smaller, larger) = match sign {
     "<" | "<=" => (left, right)
     ">" | ">=" => (right, left)
@@ -120,13 +120,7 @@ fn compared(left: Str, sign: Str, right: Str, name: Str, is_literal: Bool) -> Li
   }
 
   is_open = not sign.ends_with("=")
-  if larger == name and is_number(smaller) {
-    return :low(End { words: smaller, is_open, is_literal })
-  }
-
-  if smaller == name and is_number(larger) {
-    return :high(End { words: larger, is_open, is_literal })
-  }
-
+  if larger == name and is_number(smaller) { return :low(End { number: smaller, is_open, origin }) }
+  if smaller == name and is_number(larger) { return :high(End { number: larger, is_open, origin }) }
   none
 }

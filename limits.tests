@@ -2,17 +2,15 @@
 fn rule(source: Str, range: Range? = none) -> Rule { Rule { message: none, source, range } }
 
 // Returns the limits on pace, in a record of pace, vision and passing.
-fn of_pace(only: Rule) -> List<Limit>? {
-  of_field("pace", ["pace", "vision", "passing"], [], [only])
-}
+fn of_pace(only: Rule) -> List<Limit>? { of_field("pace", ["pace", "vision", "passing"], [only]) }
 
 fn limits_in(source: Str) -> Text { shown(of_type([rule(source)])) }
 
 fn shown(limits: [Limit]) -> Text {
   limits
     .map(limit => match limit {
-      :low(end) => "{if end.is_open { "above" } else { "from" }} {end.words}"
-      :high(end) => "{if end.is_open { "below" } else { "to" }} {end.words}"
+      :low(end) => "{if end.is_open { "above" } else { "from" }} {end.number}"
+      :high(end) => "{if end.is_open { "below" } else { "to" }} {end.number}"
       :multiple_of(step) => "by {step}"
       :unread => "unread"
       :unread_part => "part"
@@ -174,14 +172,14 @@ fn Condition.allows(self, mark: Int) -> Bool {
 
 fn Limit.allows(self, mark: Int) -> Bool {
   match self {
-    :low(end) => if end.is_open { whole(end.words) < mark } else { whole(end.words) <= mark }
-    :high(end) => if end.is_open { mark < whole(end.words) } else { mark <= whole(end.words) }
+    :low(end) => if end.is_open { whole(end.number) < mark } else { whole(end.number) <= mark }
+    :high(end) => if end.is_open { mark < whole(end.number) } else { mark <= whole(end.number) }
     :multiple_of(step) => mark % whole(step) == 0
     :unread | :unread_part => panic("a record's limits are all read")
   }
 }
 
-fn whole(words: Str) -> Int { words.to_int() else panic("{words} is a whole number") }
+fn whole(number: Str) -> Int { number.to_int() else panic("{number} is a whole number") }
 
 type Conditions = List<StyledCondition> where 1 <= it.size <= 3
 
@@ -341,6 +339,10 @@ fn RangeEnd.digits(self) -> Str {
   if @is_large { "1_000.1" } else { "1.1" }
 }
 
+fn RangeEnd.origin(self) -> Origin {
+  if @syntax.is_literal { :literal([]) } else { :constant }
+}
+
 fn RangeEnd.source(self) -> Text { @syntax.source.replace("N", @digits()) }
 
 test "an end is a literal just when it's written as one" (
@@ -350,17 +352,17 @@ test "an end is a literal just when it's written as one" (
   prefix: Prefix,
 ) {
   source = layout.source.replace("LOW", low.source()).replace("HIGH", high.source())
-  (low_words, high_words) = (low.syntax.sign + low.digits(), high.syntax.sign + high.digits())
+  (low_number, high_number) = (low.syntax.sign + low.digits(), high.syntax.sign + high.digits())
   on_type = Range {
     part: "",
     unit: :number,
-    low: type_parts.End { words: low_words, whole: none, is_open: false },
-    high: type_parts.End { words: high_words, whole: none, is_open: false },
+    low: type_parts.End { words: low_number, whole: none, is_open: false },
+    high: type_parts.End { words: high_number, whole: none, is_open: false },
   }
 
   expected: List<Limit> = [
-    :low(End { words: low_words, is_open: false, is_literal: low.syntax.is_literal }),
-    :high(End { words: high_words, is_open: false, is_literal: high.syntax.is_literal }),
+    :low(End { number: low_number, is_open: false, origin: low.origin() }),
+    :high(End { number: high_number, is_open: false, origin: high.origin() }),
   ]
 
   with_it = source.replace("$pace", "it")
