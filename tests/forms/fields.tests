@@ -13,7 +13,7 @@ type Open = F64 where -1_000.5 < it < 1e3
 
 expect ranges<Numbers>() == "byte 0..100, stars 1..5, tenths 0.5..9.5, float -1000.5..1000"
 
-// Each kind of whole number has its own lines in form.stet.
+// Each kind of whole number has its own lines in marks.stet.
 data Wholes {
   a: i8 where -128 <= it <= 127,
   b: i16 where -9 < it < 9,
