@@ -24,15 +24,15 @@ fn check_float_ends<T: Mark>(on_record: [Limit], f32_fields: [Str]) fails Fault 
   }
 
   for limit in T.limits() {
-    (end, inward) = match limit {
-      :low(low) => (low, 1)
-      :high(high) => (high, -1)
+    (end, side) = match limit {
+      :low(low) => (low, Side.low)
+      :high(high) => (high, Side.high)
       else => continue
     }
 
-    if widths.is_uncertain(end, bits == 32, f32_fields)
-        and T.at_rank(bound_at<T>(end, inward).rank - inward) is not none {
-      fail Fault.mixed_floats
+    if widths.is_uncertain(end, bits == 32, f32_fields) {
+      just_outside = bound_at<T>(end, side).rank - side.inward
+      if T.at_rank(just_outside) is not none { fail Fault.mixed_floats }
     }
   }
 }
@@ -43,8 +43,8 @@ fn scale_of<T: Mark>(found: [Limit]) -> Scale fails Fault {
   var lows = List<Bound>(), highs = List<Bound>(), steps = List<i128>()
   for limit in found {
     match limit {
-      :low(end) => lows.push(bound_at<T>(end, 1))
-      :high(end) => highs.push(bound_at<T>(end, -1))
+      :low(end) => lows.push(bound_at<T>(end, :low))
+      :high(end) => highs.push(bound_at<T>(end, :high))
       :multiple_of(step) => steps.push(rank_of<T>(step))
       :unread | :unread_part => {}
     }
@@ -66,13 +66,19 @@ fn scale_of<T: Mark>(found: [Limit]) -> Scale fails Fault {
   Scale { low: low.written, high: high.written }.fitted(lowest, highest)
 }
 
+// `inward` is what to add to a rank, to go one value from this end of a range toward the other.
+table Side | inward: Int {
+  low      | 1
+  high     | -1
+}
+
 // One end of a range. `rank` is that of the nearest value which is inside it.
 type Bound { written: F64, rank: i128 }
 
-fn bound_at<T: Mark>(end: End, inward: Int) -> Bound fails Fault {
+fn bound_at<T: Mark>(end: End, side: Side) -> Bound fails Fault {
   written = T.read_end(end.number.replace("_", "")) else fail Fault.unusable_range
   rank = rank_of<T>(end.number)
-  Bound { written, rank: if end.is_open { rank + inward } else { rank } }
+  Bound { written, rank: if end.is_open { rank + side.inward } else { rank } }
 }
 
 fn rank_of<T: Mark>(words: Str) -> i128 fails Fault {
