@@ -1,34 +1,31 @@
 // Compares the package with a plain list of marks, worked out in floats from the formulas in
 // README.md. The model calls nothing of the package's.
-import calibrator { BadField, Calibration, Fraction, Pool, ReportId }
-import ./samples { College, OutOfTen, Percent, Pro, Scouting, Youth, file, id_changes }
+import calibrator { BadField, BadReport, Calibration, Fraction, Pool, ReportId }
+import ./samples { College, OutOfTen, Percent, Pro, Scouting, Youth, file }
+import ./steps { Fileable, Run }
 
 // With so few names, steps often meet the same scout or player.
 type Scout = ann | bo | cy
 type Player = kai | lou | max
 
 type Filled = pro(Scouting, Scouting) | college(OutOfTen, OutOfTen) | youth(Percent, Percent?)
-data Filing { scout: Scout, player: Player, filled: Filled }
 
-type Step =
-  | add(List<Filing>)
-  | remove_report(u8)
-  | remove_scout(Scout)
-  | remove_player(Player)
-  | rename_scout(Scout, Scout)
-  | rename_player(Player, Player)
-
-fn Filing.add_to(self, edit pool: Pool) -> ReportId {
-  (scout, player) = (@scout.name, @player.name)
-  match @filled {
-    :pro(pace, passing) => file(edit pool, scout, player, Pro { pace, passing })
-    :college(pace, vision) => file(edit pool, scout, player, College { pace, vision })
-    :youth(passing, vision) => file(edit pool, scout, player, Youth { passing, vision })
+Filled is Fileable {
+  fn file_in(self, edit pool: Pool, scout: Str, player: Str) -> ReportId
+      fails BadField | BadReport {
+    match self {
+      :pro(pace, passing) => file(edit pool, scout, player, Pro { pace, passing })
+      :college(pace, vision) => file(edit pool, scout, player, College { pace, vision })
+      :youth(passing, vision) => file(edit pool, scout, player, Youth { passing, vision })
+    }
   }
 }
 
-fn Filing.grade(self, field: Str) -> F64? {
-  match (@filled, field) {
+type Filing = steps.Filing<Scout, Player, Filled>
+type Step = steps.Step<Scout, Player, Filled>
+
+fn grade_in(filing: Filing, field: Str) -> F64? {
+  match (filing.filled, field) {
     (:pro(mark, _), "pace") | (:pro(_, mark), "passing") => F64(mark - 20) / 60.0
     (:college(mark, _), "pace") | (:college(_, mark), "vision") => F64(mark - 1) / 9.0
     (:youth(mark, _), "passing") => F64(mark) / 100.0
@@ -44,7 +41,7 @@ fn mean(values: [F64]) -> F64? {
 }
 
 fn raw_mean(filings: [Filing]) -> F64? {
-  mean(filings.flat_map(filing => fields.filter_map(field => filing.grade(field))))
+  mean(filings.flat_map(filing => fields.filter_map(field => grade_in(filing, field))))
 }
 
 fn weight(filings: [Filing], scout: Scout, prior: Int) -> F64 {
@@ -83,10 +80,11 @@ fn expect_players(calibration: Calibration, filings: [Filing], prior: Int) {
   for player in Player.all {
     grades = calibration.players.get(player.name) else continue
     for field in fields {
-      rated = filings.filter(filing => filing.player == player and filing.grade(field) is not none)
+      rated =
+        filings.filter(filing => filing.player == player and grade_in(filing, field) is not none)
       expect grades.has(field) == not rated.is_empty()
       found = grades.get(field) else continue
-      raw = mean(rated.filter_map(filing => filing.grade(field))) else panic("it's rated")
+      raw = mean(rated.filter_map(filing => grade_in(filing, field))) else panic("it's rated")
       correction =
         mean(rated.map(filing => leniency(filings, filing.scout, prior))) else panic("it's rated")
       expect found.reports == rated.size
@@ -98,70 +96,15 @@ fn expect_players(calibration: Calibration, filings: [Filing], prior: Int) {
 
 type Steps = List<Step> where it.size <= 12
 
-test "a pool agrees with a plain list, as reports come and go" (steps: Steps, prior: u8) {
-  var pool = Pool.new(), filed = Map<ReportId, Filing>(), issued = List<ReportId>()
-  var scouts = Set<Text>(), players = Set<Text>()
-  for step in steps {
-    match step {
-      :add(filings) => for filing in filings {
-        id = filing.add_to(edit pool)
-        filed[id] = filing
-        issued.push(id)
-        scouts.add(filing.scout.name)
-        players.add(filing.player.name)
-      }
-      :remove_report(pick) => if not issued.is_empty() {
-        id = issued[Int(pick) % issued.size]
-        expect pool.remove_report(id) == filed.has(id)
-        filed.retain((other, _) => other != id)
-      }
-      :remove_scout(scout) => {
-        if pool.find_scout(scout.name) is some(id) { expect pool.remove_scout(id) }
-        filed.retain((_, filing) => filing.scout != scout)
-        scouts.retain(name => name != scout.name)
-      }
-      :remove_player(player) => {
-        if pool.find_player(player.name) is some(id) { expect pool.remove_player(id) }
-        filed.retain((_, filing) => filing.player != player)
-        players.retain(name => name != player.name)
-      }
-      :rename_scout(wrong, right) => if pool.find_scout(wrong.name) is some(id) {
-        reports = pool.reports_by(id)
-        renamed = pool.rename_scout(id, right.name)
-        for (before, after) in id_changes(reports, pool.reports_by(renamed)) {
-          filing = filed.swap_remove(before) else panic("it was filed")
-          filed[after] = Filing { ..filing, scout: right }
-          issued.push(after)
-        }
-
-        scouts.retain(name => name != wrong.name)
-        scouts.add(right.name)
-      }
-      :rename_player(wrong, right) => if pool.find_player(wrong.name) is some(id) {
-        reports = pool.reports_on(id)
-        renamed = pool.rename_player(id, right.name)
-        for (before, after) in id_changes(reports, pool.reports_on(renamed)) {
-          filing = filed.swap_remove(before) else panic("it was filed")
-          filed[after] = Filing { ..filing, player: right }
-          issued.push(after)
-        }
-
-        players.retain(name => name != wrong.name)
-        players.add(right.name)
-      }
-    }
-
-    for id in issued { expect pool.has_report(id) == filed.has(id) }
-    for id, filing in filed {
-      expect pool.scout_of(id) is some(scout) and pool.scout_name(scout) == filing.scout.name
-      expect pool.player_of(id) is some(player) and pool.player_name(player) == filing.player.name
-    }
-
-    calibration = pool.calibrate(prior)
-    expect Set.of(calibration.scouts.keys()) == scouts
-    expect Set.of(calibration.players.keys()) == players
-    expect_scouts(calibration, filed.values(), prior)
-    expect_players(calibration, filed.values(), prior)
+test "a pool agrees with a plain list, as reports come and go" (played: Steps, prior: u8) {
+  var run = Run<Scout, Player, Filled>.new()
+  for step in played {
+    run.play(step)
+    calibration = run.pool.calibrate(prior)
+    expect Set.of(calibration.scouts.keys()) == run.scouts
+    expect Set.of(calibration.players.keys()) == run.players
+    expect_scouts(calibration, run.filings(), prior)
+    expect_players(calibration, run.filings(), prior)
   }
 }
 
@@ -173,43 +116,22 @@ test "the order that reports arrive in changes nothing" (filings: List<Filing>) 
   expect forward.calibrate_on_shared_players() == backward.calibrate_on_shared_players()
 }
 
-type Rename = scout(Scout, Scout) | player(Player, Player)
-
-fn Rename.apply_to(self, edit pool: Pool) {
-  match self {
-    :scout(wrong, right) => if pool.find_scout(wrong.name) is some(id) {
-      _ = pool.rename_scout(id, right.name)
-    }
-    :player(wrong, right) => if pool.find_player(wrong.name) is some(id) {
-      _ = pool.rename_player(id, right.name)
-    }
-  }
-}
-
-fn Rename.corrected(self, filing: Filing) -> Filing {
-  match self {
-    :scout(wrong, right) if filing.scout == wrong => Filing { ..filing, scout: right }
-    :player(wrong, right) if filing.player == wrong => Filing { ..filing, player: right }
-    else => filing
-  }
-}
-
+type Rename = Step where it is :rename_scout(_, _) | :rename_player(_, _)
 type Rounds = List<(List<Filing>, Rename)> where it.size <= 6
 
 test "after a rename, the grades are exactly as if the right name had been used from the start" (
   rounds: Rounds,
   prior: u8,
 ) {
-  var pool = Pool.new(), history = List<Filing>()
+  var run = Run<Scout, Player, Filled>.new()
   for (filings, rename) in rounds {
-    for filing in filings { _ = filing.add_to(edit pool) }
-    rename.apply_to(edit pool)
+    run.play(:add(filings))
+    run.play(rename)
 
-    history = (history + filings).map(filing => rename.corrected(filing))
     var plain = Pool.new()
-    for filing in history { _ = filing.add_to(edit plain) }
-    expect pool.calibrate(prior) == plain.calibrate(prior)
-    expect pool.calibrate_on_shared_players(prior) == plain.calibrate_on_shared_players(prior)
+    for filing in run.filings() { _ = filing.add_to(edit plain) }
+    expect run.pool.calibrate(prior) == plain.calibrate(prior)
+    expect run.pool.calibrate_on_shared_players(prior) == plain.calibrate_on_shared_players(prior)
   }
 }
 

@@ -1,5 +1,5 @@
 // What the tests in this folder share: the three scales and forms that the spec describes, and
-// helpers that fill a pool and follow its reports.
+// helpers that fill a pool.
 import calibrator { Pool, ReportId }
 
 pub type Scouting = Int where 20 <= it <= 80
@@ -21,11 +21,4 @@ pub fn paces(marks: [(Str, Str, Int)]) -> Pool {
   var pool = Pool.new()
   for (scout, player, pace) in marks { _ = file(edit pool, scout, player, Youth { pace }) }
   pool
-}
-
-// Pairs each report's id from before a rename with its id afterwards. The reports that move keep
-// their order, and come last.
-pub fn id_changes(before: [ReportId], after: [ReportId]) -> List<(ReportId, ReportId)> {
-  moved = after[after.size - before.size..]
-  List.filled_by(before.size, at => (before[at], moved[at]))
 }

@@ -1,35 +1,47 @@
 // Compares calibrating on shared players with a plain list of grades, which is searched afresh for
 // every figure. The model is exact, in billionths, and calls nothing of the package's.
-import calibrator { Pool, ReportId, SharedCalibration }
-import ./samples { Percent, Youth, file, id_changes }
+import calibrator { BadField, BadReport, Pool, ReportId, SharedCalibration }
+import ./samples { Percent, Youth, file }
+import ./steps { Fileable, Run }
 
 // There are enough names for several circles. They're out of order, so that sorting matters.
 type Scout = flo | bo | ed | ann | di | cy
 type Player = kai | lou | max | ned | oz
 
 type Marks = pace(Percent) | passing(Percent) | both(Percent, Percent)
-data Filing { scout: Scout, player: Player, marks: Marks }
+
+Marks is Fileable {
+  fn file_in(self, edit pool: Pool, scout: Str, player: Str) -> ReportId
+      fails BadField | BadReport {
+    file(edit pool, scout, player, @form())
+  }
+}
+
+type Filing = steps.Filing<Scout, Player, Marks>
+
 data Given { scout: Scout, player: Player, field: Text, grade: Int }
 
 const one = 1_000_000_000
 
-fn Filing.form(self) -> Youth {
-  match @marks {
+fn Marks.form(self) -> Youth {
+  match self {
     :pace(pace) => Youth { pace }
     :passing(passing) => Youth { passing }
     :both(pace, passing) => Youth { pace, passing }
   }
 }
 
-fn Filing.add_to(self, edit pool: Pool) -> ReportId {
-  file(edit pool, @scout.name, @player.name, @form())
-}
-
-fn Filing.grades(self) -> List<Given> {
+fn grades_in(filing: Filing) -> List<Given> {
+  form = filing.filled.form()
   var grades = List<Given>()
-  for (field, given) in [("pace", @form().pace), ("passing", @form().passing)] {
+  for (field, given) in [("pace", form.pace), ("passing", form.passing)] {
     mark = given else continue
-    grades.push(Given { scout: @scout, player: @player, field, grade: mark * one / 100 })
+    grades.push(Given {
+      scout: filing.scout,
+      player: filing.player,
+      field,
+      grade: mark * one / 100,
+    })
   }
 
   grades
@@ -92,7 +104,7 @@ fn circles(grades: [Given]) -> List<List<Text>> {
 }
 
 fn expect_scouts(found: SharedCalibration, filings: [Filing], prior: Int) {
-  grades = filings.flat_map(filing => filing.grades())
+  grades = filings.flat_map(filing => grades_in(filing))
   expect found.pool_mean?.units == mean_grade(grades)
   expect found.circles == circles(grades)
   for scout in Scout.all {
@@ -113,7 +125,7 @@ fn expect_scouts(found: SharedCalibration, filings: [Filing], prior: Int) {
 }
 
 fn expect_players(found: SharedCalibration, filings: [Filing], prior: Int) {
-  grades = filings.flat_map(filing => filing.grades())
+  grades = filings.flat_map(filing => grades_in(filing))
   leniencies = Map.of(Scout.all, scout => (scout, figures(grades, scout, prior).leniency))
   for (player, field), rated in grades.group_by(given => (given.player, given.field)) {
     pooled = found.players[player.name][field]
@@ -124,62 +136,21 @@ fn expect_players(found: SharedCalibration, filings: [Filing], prior: Int) {
   }
 }
 
-type Filings = List<Filing> where it.size <= 6
-
-type Step =
-  | add(Filings)
-  | remove_report(u8)
-  | remove_scout(Scout)
-  | remove_player(Player)
-  | rename_scout(Scout, Scout)
-  | rename_player(Player, Player)
-
-type Steps = List<Step> where it.size <= 12
+type Steps = List<steps.Step<Scout, Player, Marks>> where it.size <= 12
 
 test "a pool agrees with a plain list on shared players, as reports come and go" (
-  steps: Steps,
+  played: Steps,
   prior: u8,
 ) {
-  var pool = Pool.new(), filed = Map<ReportId, Filing>()
-  for step in steps {
-    match step {
-      :add(filings) => for filing in filings { filed[filing.add_to(edit pool)] = filing }
-      :remove_report(pick) => if not filed.is_empty() {
-        id = filed.keys()[Int(pick) % filed.size]
-        expect pool.remove_report(id)
-        filed.retain((other, _) => other != id)
-      }
-      :remove_scout(scout) => {
-        if pool.find_scout(scout.name) is some(id) { expect pool.remove_scout(id) }
-        filed.retain((_, filing) => filing.scout != scout)
-      }
-      :remove_player(player) => {
-        if pool.find_player(player.name) is some(id) { expect pool.remove_player(id) }
-        filed.retain((_, filing) => filing.player != player)
-      }
-      :rename_scout(wrong, right) => if pool.find_scout(wrong.name) is some(id) {
-        reports = pool.reports_by(id)
-        renamed = pool.rename_scout(id, right.name)
-        for (before, after) in id_changes(reports, pool.reports_by(renamed)) {
-          filing = filed.swap_remove(before) else panic("it was filed")
-          filed[after] = Filing { ..filing, scout: right }
-        }
-      }
-      :rename_player(wrong, right) => if pool.find_player(wrong.name) is some(id) {
-        reports = pool.reports_on(id)
-        renamed = pool.rename_player(id, right.name)
-        for (before, after) in id_changes(reports, pool.reports_on(renamed)) {
-          filing = filed.swap_remove(before) else panic("it was filed")
-          filed[after] = Filing { ..filing, player: right }
-        }
-      }
-    }
-
-    found = pool.calibrate_on_shared_players(prior)
-    names = Set.of(pool.calibrate().scouts.keys())
-    expect Set.of(found.scouts.keys()) == names and Set.of(found.comparisons.keys()) == names
-    expect_scouts(found, filed.values(), prior)
-    expect_players(found, filed.values(), prior)
+  var run = Run<Scout, Player, Marks>.new()
+  for step in played {
+    run.play(step)
+    found = run.pool.calibrate_on_shared_players(prior)
+    expect Set.of(run.pool.calibrate().scouts.keys()) == run.scouts
+    expect Set.of(found.scouts.keys()) == run.scouts
+      and Set.of(found.comparisons.keys()) == run.scouts
+    expect_scouts(found, run.filings(), prior)
+    expect_players(found, run.filings(), prior)
   }
 }
 
@@ -190,7 +161,7 @@ test "scouts who agree wherever they overlap change no grade, whoever else they 
 ) {
   var pool = Pool.new()
   for (scout, player) in visits {
-    _ = Filing { scout, player, marks: :pace(talents[Int(player)]) }.add_to(edit pool)
+    _ = Filing { scout, player, filled: :pace(talents[Int(player)]) }.add_to(edit pool)
   }
 
   found = pool.calibrate_on_shared_players(prior)
