@@ -1,32 +1,18 @@
 // Calibrates the largest pools on shared players, and panics if an answer is wrong or slow.
 import calibrator { Fraction, Pool, PooledGrade, SharedCalibration }
 import random
+import ./harness { Percent, Sprint, check, check_time, file }
 
-type Percent = Int where 0 <= it <= 100
-data Sprint { pace: Percent }
 data Youth { pace: Percent, passing: Percent, vision: Percent, stamina: Percent }
-
-fn file(edit pool: Pool, scout: Str, player: Str, form: any calibrator.Form) {
-  scout_id = pool.find_or_add_scout(scout)
-  player_id = pool.find_or_add_player(player)
-  _ = pool.add_report(scout_id, player_id, form)
-}
 
 fn flat(mark: Percent) -> Youth {
   Youth { pace: mark, passing: mark, vision: mark, stamina: mark }
 }
 
-fn check(what: Str, is_right: Bool) {
-  if not is_right { panic("it's not true that {what}") }
-}
-
-// Each of these pools takes a second or two. Comparing every pair of reports would take hours.
 fn timed(what: Str, pool: Pool, prior: Size) -> SharedCalibration {
   start = Clock.monotonic()
   found = pool.calibrate_on_shared_players(prior)
-  elapsed = Clock.monotonic() - start
-  Console.print("{what}: {elapsed}")
-  check("{what} takes seconds", elapsed < 20s)
+  check_time(what, start)
   found
 }
 

@@ -1,13 +1,8 @@
 // Cleans the names in the largest pools, and panics if an answer is wrong or slow.
 import calibrator { Pool }
+import ./harness { Sprint, check, check_time, file }
 
-data Sprint { pace: Int where 0 <= it <= 100 }
-
-fn file(edit pool: Pool, scout: Str, player: Str) {
-  scout_id = pool.find_or_add_scout(scout)
-  player_id = pool.find_or_add_player(player)
-  _ = pool.add_report(scout_id, player_id, Sprint { pace: 50 })
-}
+const average = Sprint { pace: 50 }
 
 fn rename_scout(edit pool: Pool, wrong: Str, right: Str) {
   _ = pool.rename_scout(pool.find_scout(wrong) else panic("{wrong} has filed"), right)
@@ -17,21 +12,9 @@ fn rename_player(edit pool: Pool, wrong: Str, right: Str) {
   _ = pool.rename_player(pool.find_player(wrong) else panic("{wrong} was seen"), right)
 }
 
-fn check(what: Str, is_right: Bool) {
-  if not is_right { panic("it's not true that {what}") }
-}
-
-// Each of these jobs takes under a second. Visiting the whole pool for each name would take
-// minutes.
-fn check_time(what: Str, start: MonotonicTime) {
-  elapsed = Clock.monotonic() - start
-  Console.print("{what}: {elapsed}")
-  check("{what} takes seconds", elapsed < 20s)
-}
-
 fn a_seasons_names() {
   var pool = Pool.new()
-  for report in 0..500_000 { file(edit pool, "Ann", "p{report / 25}") }
+  for report in 0..500_000 { file(edit pool, "Ann", "p{report / 25}", average) }
 
   start = Clock.monotonic()
   for odd in 1..20_000 by 2 { rename_player(edit pool, "p{odd}", "p{odd - 1}") }
@@ -48,7 +31,9 @@ fn a_seasons_names() {
 
 fn every_name_wrong() {
   var pool = Pool.new()
-  for number in 0..500_000 { file(edit pool, "scuot {number}", "palyer {number}") }
+  for number in 0..500_000 {
+    file(edit pool, "scuot {number}", "palyer {number}", average)
+  }
 
   start = Clock.monotonic()
   for number in 0..500_000 {
