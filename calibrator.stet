@@ -41,6 +41,11 @@ pub fn fields_of<F: Form>() -> List<Field> fails BadField { form.fields_of<F>() 
 pub type Scout {}
 pub type Player {}
 
+// A scout or a player. What's done to an entry's reports is written once, for either. The rest
+// stays in pairs, since each kind has its own id, its own table and its own refusal, and a public
+// call's claims have to name those.
+type Entry = scout(Id<Scout>) | player(Id<Player>)
+
 pub type Report { ratings: List<Rating>, fingerprint: u64 }
   claim @ratings.size > 0
 
@@ -198,17 +203,7 @@ pub fn Pool.remove_scout(edit self, scout: ScoutId) -> Bool {
 
   if not @has_scout(scout) { return false }
 
-  while @authors.members_of(scout.key).last() is some(last) {
-    invariant identical(@scouts, old @scouts) and identical(@players, old @players)
-    invariant every key: Id<Report> {
-      @keeps(key, old self) or (old @authors).owner_of(key) == scout.key and not @reports.has(key)
-    }
-
-    decreases @reports.size()
-
-    _ = @remove_report(@report_id(last))
-  }
-
+  @remove_reports_of(:scout(scout.key))
   @scouts.remove(scout.key) is not none
 }
 
@@ -234,18 +229,34 @@ pub fn Pool.remove_player(edit self, player: PlayerId) -> Bool {
 
   if not @has_player(player) { return false }
 
-  while @subjects.members_of(player.key).last() is some(last) {
+  @remove_reports_of(:player(player.key))
+  @players.remove(player.key) is not none
+}
+
+fn Pool.remove_reports_of(edit self, entry: Entry) {
+  claim terminates
+  claim identical(@scouts, old @scouts) and identical(@players, old @players)
+  claim every key: Id<Report> {
+    if (old self).belongs_to(key, entry) { not @reports.has(key) } else { @keeps(key, old self) }
+  }
+
+  while @reports_of(entry).last() is some(last) {
     invariant identical(@scouts, old @scouts) and identical(@players, old @players)
     invariant every key: Id<Report> {
-      @keeps(key, old self) or (old @subjects).owner_of(key) == player.key and not @reports.has(key)
+      @keeps(key, old self) or (old self).belongs_to(key, entry) and not @reports.has(key)
     }
 
     decreases @reports.size()
 
     _ = @remove_report(@report_id(last))
   }
+}
 
-  @players.remove(player.key) is not none
+fn Pool.reports_of(self, entry: Entry) -> [Id<Report>] {
+  match entry {
+    :scout(scout) => @authors.members_of(scout)
+    :player(player) => @subjects.members_of(player)
+  }
 }
 
 pub fn Pool.find_scout(self, name: Str) -> ScoutId? {
@@ -319,6 +330,13 @@ pub fn Pool.reports_on(self, player: PlayerId) -> List<ReportId> {
 
   if not @has_player(player) { return [] }
   @subjects.members_of(player.key).map(key => @report_id(key))
+}
+
+spec fn Pool.belongs_to(self, key: Id<Report>, entry: Entry) -> Bool {
+  match entry {
+    :scout(scout) => @authors.owner_of(key) == scout
+    :player(player) => @subjects.owner_of(key) == player
+  }
 }
 
 // Says that a report is as it was in an earlier pool: absent from both, or the same in both.
