@@ -39,22 +39,7 @@ pub fn Pool.rename_scout(edit self, scout: ScoutId, name: Str) -> ScoutId fails 
   if name == scout.name { return scout }
 
   renamed = @find_or_add_scout(name)
-  spec before = self
-  reports = copy @authors.members_of(scout.key)
-  for at, report in reports {
-    invariant identical(@scouts, before.scouts) and identical(@players, before.players)
-    invariant every key: Id<Report> {
-      if reports[..at].has(key) {
-        @is_refiled(key, renamed.key, before.subjects.owner_of(key), before)
-      } else {
-        @keeps(key, before)
-      }
-    }
-
-    @authors.put(renamed.key, report)
-    @renew_fingerprint(report)
-  }
-
+  @move_reports(:scout(scout.key), :scout(renamed.key))
   _ = @scouts.remove(scout.key)
   proof others_keep_their_names(@scouts, old @scouts, scout.key)
   renamed
@@ -89,25 +74,39 @@ pub fn Pool.rename_player(edit self, player: PlayerId, name: Str) -> PlayerId fa
   if name == player.name { return player }
 
   renamed = @find_or_add_player(name)
-  spec before = self
-  reports = copy @subjects.members_of(player.key)
-  for at, report in reports {
-    invariant identical(@scouts, before.scouts) and identical(@players, before.players)
-    invariant every key: Id<Report> {
-      if reports[..at].has(key) {
-        @is_refiled(key, before.authors.owner_of(key), renamed.key, before)
-      } else {
-        @keeps(key, before)
-      }
-    }
-
-    @subjects.put(renamed.key, report)
-    @renew_fingerprint(report)
-  }
-
+  @move_reports(:player(player.key), :player(renamed.key))
   _ = @players.remove(player.key)
   proof others_keep_their_names(@players, old @players, player.key)
   renamed
+}
+
+// Moves an entry's reports to another of the same kind, in order and after any that it has.
+fn Pool.move_reports(edit self, from: Entry, to: Entry) {
+  proved require @has_entry(to)
+
+  claim identical(@scouts, old @scouts) and identical(@players, old @players)
+  claim every key: Id<Report> {
+    if (old self).belongs_to(key, from) {
+      @is_moved(key, to, old self)
+    } else {
+      @keeps(key, old self)
+    }
+  }
+
+  reports = copy @reports_of(from)
+  for at, report in reports {
+    invariant identical(@scouts, old @scouts) and identical(@players, old @players)
+    invariant every key: Id<Report> {
+      if reports[..at].has(key) { @is_moved(key, to, old self) } else { @keeps(key, old self) }
+    }
+
+    match to {
+      :scout(scout) => @authors.put(scout, report)
+      :player(player) => @subjects.put(player, report)
+    }
+
+    @renew_fingerprint(report)
+  }
 }
 
 // A report under another name says something else, so its earlier id mustn't find it.
@@ -137,6 +136,21 @@ spec fn Pool.is_refiled(
     and player is some(subject)
     and report.fingerprint
       == fingerprint_of(@scouts.name_of(author), @players.name_of(subject), report.ratings)
+}
+
+// Says that a report from an earlier pool now belongs to this entry, and is otherwise as it was.
+spec fn Pool.is_moved(self, key: Id<Report>, to: Entry, earlier: Pool) -> Bool {
+  match to {
+    :scout(scout) => @is_refiled(key, scout, earlier.subjects.owner_of(key), earlier)
+    :player(player) => @is_refiled(key, earlier.authors.owner_of(key), player, earlier)
+  }
+}
+
+spec fn Pool.has_entry(self, entry: Entry) -> Bool {
+  match entry {
+    :scout(scout) => @scouts.has(scout)
+    :player(player) => @players.has(player)
+  }
 }
 
 proof fn others_keep_their_names<T>(
