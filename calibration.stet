@@ -172,28 +172,8 @@ fn tally_report(edit fields: Map<Text, FieldTally>, ratings: [Rating], leniency:
   }
 }
 
-spec fn sums_in(fields: Map<Text, FieldTally>, field: Text) -> Sums {
-  if fields.get(field) is some(tally) {
-    tally.sums()
-  } else {
-    Sums { count: 0, grades: 0, leniencies: 0 }
-  }
-}
-
-spec fn Sums.with_report(self, field: Text, ratings: [Rating], leniency: Int) -> Sums {
-  Sums {
-    count: @count + count_in(field, ratings),
-    grades: @grades + total_in(field, ratings),
-    leniencies: @leniencies + count_in(field, ratings) * leniency,
-  }
-}
-
 type FieldTally { grades: Tally = Tally.new(), leniencies: Tally = Tally.new() }
   claim @grades.count == @leniencies.count
-
-spec fn FieldTally.sums(self) -> Sums {
-  Sums { count: @grades.count, grades: @grades.total, leniencies: @leniencies.total }
-}
 
 fn FieldTally.add(edit self, grade: Grade, leniency: Offset) {
   @grades.add(grade)

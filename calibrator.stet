@@ -2,7 +2,8 @@
 
 pub module
 
-part calibration, circles, formulas, ids, peer_formulas, peers, renaming, proofs/peers
+part calibration, circles, formulas, ids, peer_formulas, peers, renaming
+part proofs/calibration, proofs/peers, proofs/pool
 
 import fnv
 import graph { UnionFind }
@@ -330,43 +331,4 @@ pub fn Pool.reports_on(self, player: PlayerId) -> List<ReportId> {
 
   if not @has_player(player) { return [] }
   @subjects.members_of(player.key).map(key => @report_id(key))
-}
-
-spec fn Pool.belongs_to(self, key: Id<Report>, entry: Entry) -> Bool {
-  match entry {
-    :scout(scout) => @authors.owner_of(key) == scout
-    :player(player) => @subjects.owner_of(key) == player
-  }
-}
-
-// Says that a report is as it was in an earlier pool: absent from both, or the same in both.
-spec fn Pool.keeps(self, key: Id<Report>, earlier: Pool) -> Bool {
-  identical(@reports.get(key), earlier.reports.get(key))
-    and @authors.owner_of(key) == earlier.authors.owner_of(key)
-    and @subjects.owner_of(key) == earlier.subjects.owner_of(key)
-    and (if @authors.owner_of(key) is some(scout) {
-      @scouts.name_of(scout) == earlier.scouts.name_of(scout)
-    })
-    and (if @subjects.owner_of(key) is some(player) {
-      @players.name_of(player) == earlier.players.name_of(player)
-    })
-}
-
-// A caller can't tell a report that's kept from the one that it was.
-pub proof fn kept_report_reads_the_same(pool: Pool, earlier: Pool, report: ReportId) {
-  require pool.keeps(report.key, earlier)
-
-  claim pool.has_report(report) == earlier.has_report(report)
-  claim pool.scout_of(report) == earlier.scout_of(report)
-  claim pool.player_of(report) == earlier.player_of(report)
-  claim identical(pool.ratings_of(report), earlier.ratings_of(report))
-}
-
-proof fn name_finds<T>(named: NamedIdMap<Text, T>, key: Id<T>) {
-  require named.has(key)
-
-  claim named.find(named.name_of(key)) == key
-  claim every name: Text {
-    if named.find(name) == key { name == named.name_of(key) }
-  }
 }

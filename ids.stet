@@ -46,9 +46,3 @@ fn Pool.report_id(self, key: Id<Report>) -> ReportId {
 
   ReportId { key, fingerprint: @reports.at(key).fingerprint }
 }
-
-// An id is in a pool just when it's the one that its name finds there.
-pub proof fn id_is_found_by_name(pool: Pool, scout: ScoutId, player: PlayerId) {
-  claim pool.has_scout(scout) == (pool.find_scout(scout.name) == scout)
-  claim pool.has_player(player) == (pool.find_player(player.name) == player)
-}

@@ -119,54 +119,3 @@ fn Pool.renew_fingerprint(edit self, report: Id<Report>) {
   filed.fingerprint =
     fingerprint_of(@scouts.name_of(scout), @players.name_of(player), filed.ratings)
 }
-
-// Says that a report from an earlier pool is as if it had been filed by this scout on this player.
-spec fn Pool.is_refiled(
-  self,
-  key: Id<Report>,
-  scout: Id<Scout>?,
-  player: Id<Player>?,
-  earlier: Pool,
-) -> Bool {
-  @reports.get(key) is some(report)
-    and identical(report.ratings[..], earlier.ratings_at(key))
-    and @authors.owner_of(key) == scout
-    and @subjects.owner_of(key) == player
-    and scout is some(author)
-    and player is some(subject)
-    and report.fingerprint
-      == fingerprint_of(@scouts.name_of(author), @players.name_of(subject), report.ratings)
-}
-
-// Says that a report from an earlier pool now belongs to this entry, and is otherwise as it was.
-spec fn Pool.is_moved(self, key: Id<Report>, to: Entry, earlier: Pool) -> Bool {
-  match to {
-    :scout(scout) => @is_refiled(key, scout, earlier.subjects.owner_of(key), earlier)
-    :player(player) => @is_refiled(key, earlier.authors.owner_of(key), player, earlier)
-  }
-}
-
-spec fn Pool.has_entry(self, entry: Entry) -> Bool {
-  match entry {
-    :scout(scout) => @scouts.has(scout)
-    :player(player) => @players.has(player)
-  }
-}
-
-proof fn others_keep_their_names<T>(
-  now: NamedIdMap<Text, T>,
-  earlier: NamedIdMap<Text, T>,
-  gone: Id<T>,
-) {
-  require every name: Text {
-    if earlier.find(name) is some(key) and key != gone { now.find(name) == key }
-  }
-
-  claim every key: Id<T> {
-    if earlier.has(key) and key != gone {
-      now.has(key) and now.name_of(key) == earlier.name_of(key)
-    }
-  } by {
-    if earlier.has(key) and key != gone { name_finds(earlier, key) }
-  }
-}
