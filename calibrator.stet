@@ -3,7 +3,7 @@
 pub module
 
 part calibration, circles, formulas, ids, peer_formulas, peers, renaming
-part proofs/calibration, proofs/peers, proofs/pool
+part proofs/calibration, proofs/circles, proofs/peers, proofs/pool
 
 import fnv
 import graph { UnionFind }
