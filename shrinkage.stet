@@ -4,7 +4,7 @@ part proofs/shrinkage
 
 must only panic explicitly
 
-import ./scale { Fraction, Grade, Offset }
+import ./scale { Fraction, Grade, Offset, units_in_one }
 
 pub type Weight = Fraction where 0 <= it <= 1
 
@@ -34,8 +34,8 @@ pub fn estimate(
 
   claim result.reports == reports and result.raw_mean == raw_mean
   claim is_between_zero_and(raw_mean - pool_mean, result.leniency)
-  claim is_share_of(raw_mean - pool_mean, result.leniency, reports, reports + prior_reports)
-  claim is_share_of(1, result.weight, reports, reports + prior_reports)
+  claim result.leniency.units == kept((raw_mean - pool_mean).units, reports, prior_reports)
+  claim result.weight.units == kept(units_in_one, reports, prior_reports)
 
   ScoutEstimate {
     reports,
@@ -110,12 +110,6 @@ pub spec fn is_between_zero_and(gap: Fraction, correction: Fraction) -> Bool {
   0 <= correction <= gap or gap <= correction <= 0
 }
 
-// Says that `share` is within a billionth of `whole * numerator / denominator`.
-spec fn is_share_of(whole: Fraction, share: Fraction, numerator: Int, denominator: Int) -> Bool {
-  -denominator < share.units * denominator - whole.units * numerator < denominator
-}
-
-// How many of a gap's units are left after shrinking.
-spec fn kept(units: Int, reports: Int, prior_reports: Int) -> Int {
-  units * reports / max(reports + prior_reports, 1)
-}
+// How many of a gap's units are left after shrinking, rounded toward zero. `count` is of reports or
+// of shared players.
+spec fn kept(units: Int, count: Int, prior: Int) -> Int { units * count / max(count + prior, 1) }

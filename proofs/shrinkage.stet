@@ -50,8 +50,8 @@ pub proof fn fewer_shared_players_shrink_more(
   kept_grows(Fraction(1).units, fewer, more, prior_players)
 }
 
-proof fn kept_grows(units: Int, fewer: Int, more: Int, prior_reports: Int) {
-  require units >= 0, 0 < fewer <= more, prior_reports >= 0
+proof fn kept_grows(units: Int, fewer: Int, more: Int, prior: Int) {
+  require units >= 0, 0 < fewer <= more, prior >= 0
 
-  claim 0 <= kept(units, fewer, prior_reports) <= kept(units, more, prior_reports)
+  claim 0 <= kept(units, fewer, prior) <= kept(units, more, prior)
 }
