@@ -91,7 +91,8 @@ spec fn Pool.is_shared_estimate_of(
     and is_shrunk_and_held(estimate, comparison, pool_mean, prior_players)
 }
 
-// Division rounds toward zero, as a weight and an estimate do.
+// Division rounds toward zero, as a weight and `unheld` do. That's the leniency before it's held,
+// which callers know as a comparison's `estimate`.
 spec fn is_shrunk_and_held(
   estimate: ScoutEstimate,
   comparison: PeerComparison,
@@ -99,10 +100,11 @@ spec fn is_shrunk_and_held(
   prior_players: Int,
 ) -> Bool {
   players = comparison.shared_players
+  unheld = comparison.estimate
   gap = comparison.shared_gap
     else return players == 0
       and estimate.weight == 0
-      and comparison.estimate == 0
+      and unheld == 0
       and estimate.leniency == 0
       and not comparison.is_held
 
@@ -111,19 +113,13 @@ spec fn is_shrunk_and_held(
     and players > 0
     and prior_players >= 0
     and estimate.weight.units == scale.units_in_one * players / (players + prior_players)
-    and comparison.estimate.units == gap.units * players / (players + prior_players)
-    and estimate.leniency.units == held(comparison.estimate.units, (raw_mean - mean).units)
-    and comparison.is_held == (estimate.leniency != comparison.estimate)
+    and unheld.units == gap.units * players / (players + prior_players)
+    and estimate.leniency.units == held(unheld.units, (raw_mean - mean).units)
+    and comparison.is_held == (estimate.leniency != unheld)
 }
 
-spec fn held(estimate: Int, gap: Int) -> Int {
-  if estimate.sign() != gap.sign() {
-    0
-  } else if estimate.abs() > gap.abs() {
-    gap
-  } else {
-    estimate
-  }
+spec fn held(unheld: Int, gap: Int) -> Int {
+  if unheld.sign() != gap.sign() { 0 } else if unheld.abs() > gap.abs() { gap } else { unheld }
 }
 
 // Says that each of a scout's shared grades equals its peer grade.

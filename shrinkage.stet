@@ -85,15 +85,15 @@ pub fn estimate_on_shared(
     else return (ScoutEstimate { reports, raw_mean, weight: 0, leniency: 0 }, nothing_shared)
 
   weight = shrink(1, shared_players, prior_players)
-  shrunk = shrink(gap, shared_players, prior_players)
-  leniency = held_within(raw_mean - pool_mean, shrunk)
+  unheld = shrink(gap, shared_players, prior_players)
+  leniency = held_within(raw_mean - pool_mean, unheld)
   (
     ScoutEstimate { reports, raw_mean, weight, leniency },
-    PeerComparison { shared_players, shared_gap, estimate: shrunk, is_held: leniency != shrunk },
+    PeerComparison { shared_players, shared_gap, estimate: unheld, is_held: leniency != unheld },
   )
 }
 
-fn held_within(gap: Offset, shrunk: Offset) -> Offset { shrunk.clamp(min(gap, 0), max(gap, 0)) }
+fn held_within(gap: Offset, unheld: Offset) -> Offset { unheld.clamp(min(gap, 0), max(gap, 0)) }
 
 // `count` is of reports or of shared players. This rounds toward zero, so that rounding never
 // overstates a correction.

@@ -76,8 +76,8 @@ fn uneven_season() {
 
   found = timed("a season with uneven areas", pool, 5)
   for scout in 0..231 {
-    estimate = found.comparisons["scout {scout}"].estimate
-    check("scout {scout}'s estimate is near the bias", points_out(estimate, bias(scout)) < 1.0)
+    unheld = found.comparisons["scout {scout}"].estimate
+    check("scout {scout}'s estimate is near the bias", points_out(unheld, bias(scout)) < 1.0)
   }
 
   check(

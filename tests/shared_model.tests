@@ -58,7 +58,7 @@ fn mean(values: [Int]) -> Int? {
 
 fn mean_grade(grades: [Given]) -> Int? { mean(grades.map(given => given.grade)) }
 
-data Figures { players: Int, gap: Int?, weight: Int, estimate: Int, leniency: Int }
+data Figures { players: Int, gap: Int?, weight: Int, unheld: Int, leniency: Int }
 
 fn figures(grades: [Given], scout: Scout, prior: Int) -> Figures {
   own = grades.filter(given => given.scout == scout)
@@ -69,20 +69,19 @@ fn figures(grades: [Given], scout: Scout, prior: Int) -> Figures {
     players.add(given.player)
   }
 
-  gap = mean(gaps)
-    else return Figures { players: 0, gap: none, weight: 0, estimate: 0, leniency: 0 }
+  gap = mean(gaps) else return Figures { players: 0, gap: none, weight: 0, unheld: 0, leniency: 0 }
   weight = one * players.size / (players.size + prior)
-  estimate = gap * players.size / (players.size + prior)
+  unheld = gap * players.size / (players.size + prior)
   limit = (mean_grade(own) else panic("it has a gap")) - (mean_grade(grades) else panic("likewise"))
-  leniency = if estimate * limit < 0 {
+  leniency = if unheld * limit < 0 {
     0
-  } else if estimate.abs() > limit.abs() {
+  } else if unheld.abs() > limit.abs() {
     limit
   } else {
-    estimate
+    unheld
   }
 
-  Figures { players: players.size, gap, weight, estimate, leniency }
+  Figures { players: players.size, gap, weight, unheld, leniency }
 }
 
 fn circle_of(grades: [Given], scout: Scout) -> List<Text> {
@@ -113,12 +112,12 @@ fn expect_scouts(found: SharedCalibration, filings: [Filing], prior: Int) {
     expected = figures(grades, scout, prior)
     expect estimate.reports == filings.count(filing => filing.scout == scout)
     expect estimate.raw_mean?.units == mean_grade(grades.filter(given => given.scout == scout))
-    expect comparison.is_held == (expected.leniency != expected.estimate)
+    expect comparison.is_held == (expected.leniency != expected.unheld)
     expect expected == Figures {
       players: comparison.shared_players,
       gap: comparison.shared_gap?.units,
       weight: estimate.weight.units,
-      estimate: comparison.estimate.units,
+      unheld: comparison.estimate.units,
       leniency: estimate.leniency.units,
     }
   }
