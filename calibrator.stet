@@ -241,15 +241,14 @@ fn Pool.remove_reports_of(edit self, entry: Entry) {
     if (old self).belongs_to(key, entry) { not @reports.has(key) } else { @keeps(key, old self) }
   }
 
-  while @reports_of(entry).last() is some(last) {
+  reports = copy @reports_of(entry)
+  for at, report in reverse reports {
     invariant identical(@scouts, old @scouts) and identical(@players, old @players)
     invariant every key: Id<Report> {
-      @keeps(key, old self) or (old self).belongs_to(key, entry) and not @reports.has(key)
+      if reports[at..].has(key) { not @reports.has(key) } else { @keeps(key, old self) }
     }
 
-    decreases @reports.size()
-
-    _ = @remove_report(@report_id(last))
+    _ = @remove_report(@report_id(report))
   }
 }
 
