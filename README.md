@@ -1,8 +1,17 @@
 # Scout Rating Calibrator
 
-A Stet package that pools scouting reports written on different rating scales. It maps each field onto a scale from 0 to 1 by the range that the field declares, estimates how lenient each scout is, and gives corrected grades for each player and field.
+This is a Stet package for analysts who pool scouting reports. One league may rate from 20 to 80 and another from 1 to 10, and some scouts mark higher than others. The package maps every mark onto a scale from 0 to 1, estimates how lenient or harsh each scout is, and gives corrected grades for each player and field.
 
-Add it to a project with `stet add DIR scouting/calibrator`, where DIR is this folder.
+## Getting started
+Make a project and add the package to it, where DIR is the folder that holds this file:
+
+```sh
+stet new season tool empty
+cd season
+stet add DIR scouting/calibrator
+```
+
+Put this program in src/main.stet, and run it with `stet run src/main.stet`. It declares two forms, files a report on each, and calibrates the pool. Each comment shows what its line prints.
 
 ```stet
 import scouting/calibrator { Pool }
@@ -29,22 +38,26 @@ fn main() {
 }
 ```
 
-demo/main.stet is a longer example, which `stet build demo/main.stet -o tmp/demo` builds.
+demo/main.stet is a longer example, which `stet run demo/main.stet` runs from this folder.
 
-## Forms
+## How grades are worked out
+A *mark* is what a scout writes in a field, and its *grade* is its place in that field's range. A scout's *leniency* is a share of the gap between that scout's grades and everyone's, and it's negative for a harsh scout. That share is the *weight*, which grows as the scout files more reports. `prior_reports` is how many it takes to reach a half.
+
+    grade     = (mark - low) / (high - low)
+    weight    = the scout's reports / (the scout's reports + prior_reports)
+    leniency  = weight * (the mean of the scout's grades - the mean of all grades)
+    corrected = the mean of (grade - its scout's leniency), kept within 0 to 1
+
+In the example, Ann's grades are 1 and 0.5, and Bo's is 0, so her mean of 0.75 is 0.25 above the pool's. Her one report gives her a weight of 1 / (1 + 4), so her leniency is 0.05, and Kai's pace is corrected from 1 to 0.95.
+
+Results are Decimals with nine places, which `F64(x)` converts. A pooled grade also has its `raw` mean and its `correction`, so rank by `raw - correction` to separate players who tie at 0 or 1. This default method assumes that scouts see similar players, so one who's only sent to the best will look lenient. If that's so for yours, [calibrate on shared players](#calibrating-on-shared-players).
+
+An optimized build loads and calibrates 500,000 reports of four fields in about 2 seconds and 170 MB. A development build, which `stet run` makes, is slow beyond about 50,000, so use `stet build` for a whole season.
+
+## Declaring a form
 A form is a `data` record. Each field is an integer, a float or a Decimal, and a higher mark is better. An optional field may be left blank. Fields that have the same name are pooled, whatever form they're on.
 
-Write both ends of each range, as in `where 0 <= it <= 100`, on the field, its type or the record. Use plain numbers or constants. On a type, another condition can follow a comma, as in `where 20 <= it <= 80, it % 5 == 0`. A field takes only one condition, so there write `where 20 <= it <= 80 and it % 5 == 0`. Beside such an `and`, the ends have to be plain numbers. On the record, a condition about a single field has to be a range or a step, as in `where 20 <= pace <= 80, pace % 5 == 0`. It means the same with `@pace` or `self.pace`.
-
-A range can be joined to an `if` or a `match`, as in `where 20 <= pace <= 80 and if potential is some(p) { p >= pace }`. A comparison that's inside one of those, or beside an `or`, gives no end.
-
-A range can run through several fields, as in `where 20 <= floor <= ceiling <= 80`. Its ends have to be plain numbers, and each field gets both. An optional field with a fallback stands for that field, so `where 20 <= (pace else speed) <= 80` gives pace both ends, and speed neither. A sum on one field can't come between numbers: that field is refused, as ceiling is under `where 20 <= floor <= ceiling - 10 <= 80`.
-
-Two kinds of condition are *filters*. **A filter declares no range**, and there's no warning if you meant it to:
-- Any other condition on several fields. Percentages under `where [pace, passing].all(mark => 20 <= mark <= 80)` are still graded from 0 to 100, and `where floor < ceiling` moves no end of either. Nor does any chain on several fields that has a field in every term, such as `where floor <= ceiling <= floor + 30`.
-- A type that picks out some of a form's reports. `PercentForm where 20 <= it.pace <= 80` is graded as a PercentForm, from 0 to 100.
-
-The lowest mark that a field allows, before any filter, is a 0 and the highest is a 1, so `where 1 <= it <= 10, it % 2 == 0` is graded from 2 to 10. The limits of a `u8` or a `Size` don't count as a range.
+Write both ends of each range, as in `where 0 <= it <= 100`, on the field, its type or the record. The lowest mark that a field allows is a 0 and the highest is a 1, so `where 1 <= it <= 10, it % 2 == 0` is graded from 2 to 10. If a range is anything but two plain numbers around one field, read [Limits on forms](#limits-on-forms).
 
 A field with no range is refused by name, as in "TryoutForm.grit has no declared range", and so is one that isn't a number. To leave a field out, or to pool it under another name, import `Form` and give the record a line:
 
@@ -53,12 +66,12 @@ data YouthForm { speed: Int where 0 <= it <= 100, remarks: Text }
 YouthForm is Form { speed as "pace"; skip remarks }
 ```
 
-If another module files a form whose field has a private Decimal or distinct type, make that type `pub`, or write `YouthForm is Form` beside the record.
-
-To have a bad form stop the build, write `const youth_fields = calibrator.fields_of<YouthForm>()`.
+`calibrator.fields_of<YouthForm>()` returns the ranges that will be used. To have a bad form stop the build, keep that in a constant, as in `const youth_fields = calibrator.fields_of<YouthForm>()`.
 
 ## Calls
-| On a `Pool` | What it does |
+A `Pool` holds the scouts, the players and the reports, and has these methods.
+
+| Method | What it does |
 |-|-|
 | `find_or_add_scout(name)`, `find_or_add_player(name)` | Returns the id for a name, adding it if it's new. `find_scout` and `find_player` only look. |
 | `add_report(scout, player, form)` | Files a report and returns its id. It fails with `BadField` for a bad form, and with `BadReport` if the scout or the player isn't in the pool, or every field is blank. |
@@ -99,16 +112,6 @@ fn main() {
 **Ids from under the old name stop working, including those of its reports.** Use the id that the rename returns, and get the reports' new ids from `reports_by` or `reports_on`. Every other id still works, such as `kai` and the id of Bo's report above. Renaming someone to the name that they already have changes nothing.
 
 A rename only visits the reports of the entry that's renamed. An optimized build joins 10,000 pairs of players, in a pool of 500,000 reports, in under a tenth of a second.
-
-## How grades are worked out
-    grade     = (mark - low) / (high - low)
-    weight    = the scout's reports / (the scout's reports + prior_reports)
-    leniency  = weight * (the mean of the scout's grades - the mean of all grades)
-    corrected = the mean of (grade - its scout's leniency), kept within 0 to 1
-
-Results are Decimals with nine places, which `F64(x)` converts. A pooled grade also has its `raw` mean and its `correction`, so rank by `raw - correction` to separate players who tie at 0 or 1. The default method assumes that scouts see similar players: one who's only sent to the best will look lenient.
-
-An optimized build loads and calibrates 500,000 reports of four fields in about 2 seconds and 170 MB. A development build is slow beyond about 50,000.
 
 ## Calibrating on shared players
 Choose this method when scouts cover areas of uneven strength, and some of their players are also seen by another scout. It judges each scout only on those. Keep the default when scouts see similar players, or seldom the same ones, since a scout who shares nothing isn't corrected here.
@@ -158,13 +161,13 @@ The method has two limits:
 An optimized build calibrates 500,000 reports of four fields this way in 1 to 2 seconds, even if thousands of scouts saw one player.
 
 ## What's proved
-Grades:
+The compiler proves each statement in these lists, apart from the parts that are said to be only tested.
+
+These hold for grades:
 - The low end of the range that was found for a field maps to 0, and the high end to 1. A better mark never gets a worse grade, but the exact grades between the ends are only tested.
 - A filed report has one rating for each mark that was given, under its own field's name and by its own field's range.
 
-**Reading a form is only tested.** That covers finding each field's range, refusing a field by name, and reading a mark as a float. So it isn't proved that the range which was found is the one that you declared. `fields_of<YourForm>()` shows the ranges that will be used.
-
-The pool:
+These hold for the pool:
 - Every report has exactly one scout and one player, and both are in the pool.
 - A report is accepted just when no field of its form is refused, it has a mark, and its scout and its player are in the pool. It's linked to those two, and everything else stays as it was. A refused report changes nothing.
 - Adding a scout or a player leaves the others, and every report, as they were.
@@ -174,7 +177,7 @@ The pool:
 - After a rename, calibrations follow the rules below. It's only tested that they're exactly what they'd be if the right name had been used from the start.
 - A scout's or a player's id never finds someone of another name, whichever pool made it. A report's id is matched by a 64-bit hash of what the report says. That this tells two reports apart is only tested, and it wouldn't stop someone who set out to forge a match.
 
-A calibration, by either method:
+These hold for a calibration, by either method:
 - It lists every scout and every player by name, and nobody else.
 - The pool's mean is that of all the grades in the pool. A scout's count and raw mean are those of the reports that the scout filed.
 - A weight and a leniency follow that method's formulas, and both are 0 for a scout with no reports. A leniency lies between zero and the gap between the scout's raw mean and the pool's mean.
@@ -182,12 +185,55 @@ A calibration, by either method:
 - A player has a grade for just the fields that the reports on that player rate. Its count, its raw mean and its correction come from just those ratings and their scouts' leniencies. `corrected` is `raw - correction`, kept within 0 to 1.
 - Means are right to the nearest billionth. Weights, estimates and leniencies are rounded toward zero.
 
-On shared players:
+These hold on shared players:
 - A scout's shared players, shared gap and estimate follow the formulas, from the reports that are in the pool, and `is_held` is true just when the leniency differs from the estimate.
 - A scout whose every shared grade equals its peer grade isn't corrected.
 - With the same shared gap and the same two means, fewer shared players never bring a larger weight, or a leniency that's further from zero.
 - Every scout with a report is in exactly one circle, and nobody else is in any. Two scouts are in the same circle just when a chain of shared grades links them. The order of the circles and of their names, and that no circle is empty, are only tested.
 
-The proofs about filing a report are checked for a sample form, and not for each of yours. Every proof is about calls that return, and it's only tested that no call panics. Each mark is checked against its field's range as it's filed, and one outside it would panic.
+The proofs about filing a report are checked for a sample form, and not for each of yours. Every proof is about calls that return.
 
-The tests also compare whole calibrations by each method with a plain model as reports come and go and names change, and check that the order of the reports changes nothing. test/large.stet checks that known biases are recovered from a generated season. test/crowds.sh runs bench/crowds.stet, which checks the second method's answers and its time on the largest pools, and on a season with uneven areas. test/renames.sh runs bench/renames.stet, which checks the answers and the time of renaming in pools of 500,000 reports. test/unformatted.sh checks the forms that the formatter would rewrite.
+## What's only tested
+**Reading a form is only tested.** That covers finding each field's range, refusing a field by name, and reading a mark as a float. So it isn't proved that the range which was found is the one that you declared. Each mark is checked against its field's range as it's filed, and one outside it would panic. It's only tested that no call panics.
+
+The tests also compare whole calibrations by each method with a plain model as reports come and go and names change, and check that the order of the reports changes nothing. test/large.stet checks that known biases are recovered from a generated season. test/crowds.sh runs bench/crowds.stet, which checks the second method's answers and its time on the largest pools, and on a season with uneven areas. test/renames.sh runs bench/renames.stet, which checks the answers and the time of renaming in pools of 500,000 reports. test/unformatted.sh checks the forms that the formatter would rewrite. test/readme.sh runs this page's programs.
+
+To check everything, run `stet prove --thorough` and then `stet test --thorough --scripts`.
+
+## Limits on forms
+Few forms need this section, which says how an unusual range is read and when it's refused.
+
+### Constants
+An end can be a constant that's written as a number, as in `const top = 80`. It can also be an integer or an untyped float that's worked out from such constants by arithmetic. **No other constant is read as an end,** so a field that has no other range is refused as having "no declared range". If such a constant is in a condition on the record, its field is refused even if it has one. That goes for these:
+- A field of a constant record isn't read, as in `where pro.low <= it <= pro.high`.
+- The result of a function, or the size of a List, isn't read.
+- A constant that's worked out from a typed float or a Decimal isn't read. With `const top: F64 = 5.0`, `-top <= it <= top` is accepted, but `bottom <= it <= top` is refused if `const bottom = -top`.
+
+To get round this, write the end as a number, or give it a constant that's written as one. For whole numbers, you can also give the field a type with a wider range, and keep the condition on the field. A percentage under `where pro.low <= it <= pro.high` is graded from `pro.low` to `pro.high`.
+
+The limits of a `u8` or a `Size` don't count as a range, and nor does a record's `claim`.
+
+### A range beside other conditions
+On a type, another condition can follow a comma, as in `where 20 <= it <= 80, it % 5 == 0`. A field takes only one condition, so there write `where 20 <= it <= 80 and it % 5 == 0`. Beside such an `and`, the ends have to be plain numbers.
+
+A range can be joined to an `if` or a `match`, as in `where 20 <= pace <= 80 and if potential is some(p) { p >= pace }`, and the `and` then means the same as a comma. A comparison that's inside one of those or an `every`, or beside an `or`, gives no end.
+
+On the record, a condition about a single field has to be a range or a step, as in `where 20 <= pace <= 80, pace % 5 == 0`. It means the same with `@pace` or `self.pace`. Any other refuses that field, so `where floor <= ceiling and if ceiling > 50 { ceiling % 5 == 0 }` refuses ceiling. Put such a condition on the field or its type.
+
+### Chains
+A range can run through several fields in a *chain*, as in `where 20 <= floor <= ceiling <= 80`. Its ends have to be plain numbers, and each field gets both. An optional field with a fallback stands for that field, so `where 20 <= (pace else speed) <= 80` gives pace both ends, and speed neither.
+
+If one term of a chain is a number, no other can be a sum on one field, or that field is refused. So `where 20 <= floor <= ceiling - 10 <= 80` refuses ceiling, and `where 20 <= floor <= ceiling <= floor + 30` refuses floor. Write the second as `where 20 <= floor and floor <= ceiling <= floor + 30`.
+
+### Filters
+Two kinds of condition are *filters*. **A filter declares no range**, and there's no warning if you meant it to:
+- One is any condition on several fields, other than a range through them. Percentages under `where [pace, passing].all(mark => 20 <= mark <= 80)` are still graded from 0 to 100, and `where floor < ceiling` moves no end of either. Nor does any chain on several fields that has a field in every term, such as `where floor <= ceiling <= floor + 30`.
+- The other is a type that picks out some of a form's reports. `PercentForm where 20 <= it.pace <= 80` is graded as a PercentForm, from 0 to 100.
+
+### Floats
+A number such as 1.1 differs between an F32 and an F64, and the package can't always tell which an end is. None of this affects a number that both types hold exactly, such as 0.5 or 10.
+- On a field or its type, an end that's a constant of the other float type may be refused. Leave the constant's type out.
+- On the record, the end has to be written out next to its field. It can't be a constant, even of the field's own type, or the far end of a chain. Nor can it be the end of an optional F32, unless the fallback is a plain number or another rated F32. Put the range on the field.
+
+### Private types
+If another module files a form whose field has a private Decimal or distinct type, make that type `pub`. Or keep it private, and write `pub YouthForm is Form` beside the record. The line needs its `pub`.
