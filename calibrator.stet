@@ -243,7 +243,6 @@ fn Pool.remove_reports_of(edit self, entry: Entry) {
 
   reports = copy @reports_of(entry)
   for at, report in reverse reports {
-    invariant identical(@scouts, old @scouts) and identical(@players, old @players)
     invariant every key: Id<Report> {
       if reports[at..].has(key) { not @reports.has(key) } else { @keeps(key, old self) }
     }
