@@ -10,11 +10,11 @@ trait Mark reads, builds {
   limits() -> List<Limit> uses nothing { [] }
 
   // Reads an end of a range. This has to round as `mark` does, or a mark at that end would miss it.
-  read_end(words: Str) -> F64? uses nothing { words.to_float() }
+  read_end(number: Str) -> F64? uses nothing { number.to_float() }
 
   // Ranks number a type's values in order, with no gaps. A whole number is its own rank.
-  rank_of(words: Str) -> i128? uses nothing {
-    i128.parse(words) catch _ { return none }
+  rank_of(number: Str) -> i128? uses nothing {
+    i128.parse(number) catch _ { return none }
   }
 
   // Takes the ranks of a value and a step.
@@ -90,8 +90,8 @@ Ascii is Mark {
 
 F32 is Mark {
   fn float_bits() -> Int? { 32 }
-  fn read_end(words: Str) -> F64? { F64(try words.to_f32()) }
-  fn rank_of(words: Str) -> i128? { i128((try words.to_f32()).ordered_bits()) }
+  fn read_end(number: Str) -> F64? { F64(try number.to_f32()) }
+  fn rank_of(number: Str) -> i128? { i128((try number.to_f32()).ordered_bits()) }
 
   fn is_multiple(rank: i128, step: i128) -> Bool {
     F32.from_ordered_bits(u32(rank)) % F32.from_ordered_bits(u32(step)) == 0.0
@@ -103,7 +103,7 @@ F32 is Mark {
 
 F64 is Mark {
   fn float_bits() -> Int? { 64 }
-  fn rank_of(words: Str) -> i128? { i128((try words.to_float()).ordered_bits()) }
+  fn rank_of(number: Str) -> i128? { i128((try number.to_float()).ordered_bits()) }
 
   fn is_multiple(rank: i128, step: i128) -> Bool {
     F64.from_ordered_bits(u64(rank)) % F64.from_ordered_bits(u64(step)) == 0.0
@@ -117,16 +117,16 @@ Optional<T: Mark> is Mark {
   fn is_number() -> Bool { T.is_number() }
   fn float_bits() -> Int? { T.float_bits() }
   fn limits() -> List<Limit> { T.limits() }
-  fn read_end(words: Str) -> F64? { T.read_end(words) }
-  fn rank_of(words: Str) -> i128? { T.rank_of(words) }
+  fn read_end(number: Str) -> F64? { T.read_end(number) }
+  fn rank_of(number: Str) -> i128? { T.rank_of(number) }
   fn is_multiple(rank: i128, step: i128) -> Bool { T.is_multiple(rank, step) }
   fn at_rank(rank: i128) -> Self? { some(some(try T.at_rank(rank))) }
   fn mark(self) -> F64? { (try self).mark() }
 }
 
 every Decimal is Mark {
-  fn read_end(words: Str) -> F64? { F64(try Self.read(words)) }
-  fn rank_of(words: Str) -> i128? { i128((try Self.read(words)).units) }
+  fn read_end(number: Str) -> F64? { F64(try Self.read(number)) }
+  fn rank_of(number: Str) -> i128? { i128((try Self.read(number)).units) }
   fn at_rank(rank: i128) -> Self? { Self.units(try Int.of(rank)) }
   fn mark(self) -> F64? { F64(self) }
 }
@@ -148,13 +148,13 @@ every wrapper of Mark is Mark {
     never
   }
 
-  fn read_end(words: Str) -> F64? {
-    for _<T> in Self { return T.read_end(words) }
+  fn read_end(number: Str) -> F64? {
+    for _<T> in Self { return T.read_end(number) }
     never
   }
 
-  fn rank_of(words: Str) -> i128? {
-    for _<T> in Self { return T.rank_of(words) }
+  fn rank_of(number: Str) -> i128? {
+    for _<T> in Self { return T.rank_of(number) }
     never
   }
 

@@ -81,8 +81,8 @@ fn bound_at<T: Mark>(end: End, side: Side) -> Bound fails Fault {
   Bound { written, rank: if end.is_open { rank + side.inward } else { rank } }
 }
 
-fn rank_of<T: Mark>(words: Str) -> i128 fails Fault {
-  T.rank_of(words.replace("_", "")) else fail Fault.unusable_range
+fn rank_of<T: Mark>(number: Str) -> i128 fails Fault {
+  T.rank_of(number.replace("_", "")) else fail Fault.unusable_range
 }
 
 // The search for a field's lowest or highest mark runs in the build, so it has to stop somewhere.
